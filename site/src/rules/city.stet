@@ -1,0 +1,47 @@
+// The city's wards, each of which is built for the Day that it expects.
+import ./forecast { Forecast }
+
+pub const ward_count = 12
+
+pub type Ward = Int where 0 <= it < ward_count
+
+// The builders hop across the city, so that no district gets all the new work at once.
+const builders_round: [Ward; ward_count] = [5, 2, 9, 6, 0, 11, 4, 3, 8, 7, 1, 10]
+
+pub type City { pub readonly wards: [Forecast; ward_count], next_stop: Ward = 0 }
+
+pub fn City.new() -> City { City { wards: [Forecast {}; ward_count] } }
+
+// Rebuilds the next ward on the builders' round that expects something else, and returns it.
+pub fn City.prepare(edit self, forecast: Forecast) -> Ward? {
+  claim (result is none) == every ward in old @wards { ward == forecast }
+  claim every ward in 0..ward_count {
+    @wards[ward] == if result == ward { forecast } else { old @wards[ward] }
+  }
+
+  for step in 0..ward_count {
+    stop = (@next_stop + step) % ward_count
+    ward = builders_round[stop]
+    if @wards[ward] == forecast { continue }
+    @wards[ward] = forecast
+    @next_stop = (stop + 1) % ward_count
+    return ward
+  }
+
+  none
+}
+
+// The answer that more than half of the voices give, if there is one. Those who have no opinion
+// count against every answer.
+pub fn majority<T: Equal + Copy + Owned>(voices: [T?]) -> T? {
+  claim if result is some(answer) { 2 * voices.count(voice => voice == answer) > voices.size }
+  claim if result is none {
+    every answer in voices {
+      answer is none or 2 * voices.count(voice => voice == answer) <= voices.size
+    }
+  }
+
+  try voices.first_where(
+    answer => answer is not none and 2 * voices.count(voice => voice == answer) > voices.size
+  )
+}

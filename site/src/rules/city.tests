@@ -1,0 +1,23 @@
+const war = Forecast { arrival: :beast, place: :farms }
+
+test "the builders take each ward once, and then have nothing to do" {
+  var city = City()
+  built = List.filled_by(ward_count, _ => city.prepare(war))
+  expect built[..3] == [5, 2, 9]
+  expect city.wards.all(ward => ward == war)
+  expect city.prepare(war) is none
+}
+
+test "a ward is rebuilt if only the place has changed" {
+  var city = City()
+  for _ in 0..ward_count { _ = city.prepare(war) }
+  expect city.prepare(Forecast { ..war, place: :docks }) == 5
+}
+
+test "a majority is more than half of everyone" {
+  expect majority<Int>([1, 2, 1]) == 1
+  expect majority<Int>([1, 2, 1, 2]) is none
+  expect majority<Int>([1, none, none]) is none
+  expect majority<Int>([none, 2, 2]) == 2
+  expect majority<Int>([]) is none
+}
