@@ -1,20 +1,23 @@
 // The scholars, what they have put in print, and how they choose a side.
 import ./theory { School, Standing }
 
+type Weight = Int where 1 <= it <= 4
+
 // The last three columns are how much a scholar minds each unexplained fact, each patch, and each
 // pamphlet of their own that they would have to take back.
-pub table Scholar | title: Str         | rigor: Size | taste: Size | pride: Size {
-  nautilus        | "Provost Nautilus" | 2           | 1           | 4
-  limpet          | "Dame Limpet"      | 2           | 1           | 3
-  urchin          | "Colonel Urchin"   | 2           | 1           | 2
-  whelk           | "Brother Whelk"    | 2           | 3           | 2
-  krill           | "Professor Krill"  | 3           | 1           | 2
-  cuttle          | "Doctor Cuttle"    | 4           | 2           | 1
-  elver           | "Miss Elver"       | 3           | 2           | 1
+pub table Scholar | title: Str         | rigor: Weight | taste: Weight | pride: Weight {
+  nautilus        | "Provost Nautilus" | 2             | 1             | 4
+  limpet          | "Dame Limpet"      | 2             | 1             | 3
+  urchin          | "Colonel Urchin"   | 2             | 1             | 2
+  whelk           | "Brother Whelk"    | 2             | 3             | 2
+  krill           | "Professor Krill"  | 3             | 1             | 2
+  cuttle          | "Doctor Cuttle"    | 4             | 2             | 1
+  elver           | "Miss Elver"       | 3             | 2             | 1
 }
 
-// A conversion defends a new school by renouncing an old one.
-pub type Genre = defense | insult | conversion(left: School)
+// All but an insult are in praise of their school. A signature is a name on the Academy's
+// endorsement, and a conversion also renounces the school that its author has left.
+pub type Genre = defense | signature | insult | conversion(left: School)
 
 // The season is 0 for what was published before the noise began.
 pub data Pamphlet { author: Scholar, genre: Genre, school: School, season: Int = 0 }
@@ -23,6 +26,7 @@ pub const early_works: List<Pamphlet> = [
   Pamphlet { author: :nautilus, genre: :defense, school: :roof },
   Pamphlet { author: :nautilus, genre: :insult, school: :upstairs },
   Pamphlet { author: :limpet, genre: :defense, school: :roof },
+  Pamphlet { author: :limpet, genre: :signature, school: :roof },
   Pamphlet { author: :urchin, genre: :defense, school: :worm },
   Pamphlet { author: :urchin, genre: :defense, school: :roof },
   Pamphlet { author: :whelk, genre: :defense, school: :singer },

@@ -13,10 +13,10 @@ test "doubt weighs unexplained facts, patches and the scholar's own words" {
   expect Scholar.cuttle.doubt(shaky, early_works) == Doubt { facts: 20, patches: 6, words: 1 }
 }
 
-test "an insult rules out one school, and a defense or a conversion rules out the rest" {
+test "an insult rules out one school, and any other pamphlet rules out the rest" {
   insult = Pamphlet { author: :krill, genre: :insult, school: :worm }
   expect School.all.filter(school => insult.embarrasses(school)) == [:worm]
-  for genre in [Genre.defense, Genre.conversion(:roof)] {
+  for genre in [Genre.defense, Genre.signature, Genre.conversion(:roof)] {
     praise = Pamphlet { ..insult, genre }
     expect School.all.filter(school => not praise.embarrasses(school)) == [:worm]
   }
