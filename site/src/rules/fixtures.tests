@@ -1,0 +1,23 @@
+import ./drill { Drill }
+import ./game { Decision, Game }
+
+// A heated drill that is heading for the Docks, and listens for drums.
+pub const plain_drill = Drill {
+  site: :docks,
+  listens_for: :drums,
+  is_heated: true,
+  rests_by_clock: true,
+  stall: 6,
+  news: [:sound, :pitch, :motion, :rests, :warmth, :stamina, :path, :width, :debris, :wake],
+}
+
+// Plays a whole season for each decision.
+pub fn played(decisions: [Decision], drill: Drill = plain_drill) -> Game {
+  var game = Game(drill)
+  for decision in decisions {
+    game.decide(decision)
+    game.go_on()
+  }
+
+  game
+}

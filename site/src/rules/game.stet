@@ -1,0 +1,144 @@
+// A game is ten seasons. In each, an observation arrives, the player makes one decision, the
+// scholars debate, and the city builds.
+import ./academy { Academy, Defection, Fact, Patch }
+import ./city { City, Ward }
+import ./debate
+import ./drill { Drill, Season, ice_meters, last_season }
+import ./findings { Finding, Question }
+import ./ideas { Excuse }
+import ./theory { School }
+
+pub const first_purse = 3
+pub const stipend = 1
+pub const foresight_prize = 2
+
+pub table Trial | question: Question | price: Size | title: Str {
+  bait          | :bait              | 3           | "Hang a fine eel from the Roof"
+  prayer        | :prayer            | 3           | "Ask it politely to stop"
+  pulse         | :pulse             | 3           | "Listen for a heartbeat"
+  gong          | :top               | 4           | "Strike the great gong, and wait for an echo"
+  survey        | :bearing           | 5           | "Raise three ear trumpets"
+  hail          | :hail              | 5           | "Signal with lamps and drums"
+}
+
+pub type Decision = endorse(School) | patch(School, Excuse) | run(Trial)
+pub type Refusal = not_now | needless_excuse | already_known | too_dear
+
+// A ward that was rebuilt, and the school whose advice it took.
+pub data Work { ward: Ward, school: School }
+
+// What came of a season's decision.
+pub data Minutes { decision: Decision, defections: List<Defection>, works: List<Work> }
+
+pub type Stage = deciding | adjourned(Minutes) | over
+
+pub type Game {
+  pub readonly drill: Drill,
+  pub readonly season: Season = 1,
+  pub readonly stage: Stage = :deciding,
+  pub readonly pearls: Size = first_purse,
+  pub readonly was_foreseen: Bool = false,
+  pub readonly academy: Academy,
+  pub readonly city: City,
+}
+  // Whatever is observed or tested is true of the drill.
+  claim every fact in @academy.facts { fact.finding == @drill.answer(fact.finding.question) }
+  claim every method { @drill == old @drill and @academy.remembers(old @academy) }
+
+pub fn Game.new(drill: Drill) -> Game {
+  var academy = Academy()
+  academy.record(Fact { finding: drill.news_in(1), season: 1 })
+  Game { drill, academy, city: City() }
+}
+
+pub fn Game.news(self) -> Finding { @drill.news_in(@season) }
+
+pub fn Game.depth(self) -> Int {
+  if @stage is :over { ice_meters } else { @drill.depth(@season) }
+}
+
+pub fn Game.result_of(self, trial: Trial) -> Finding? {
+  @academy.findings().first_where(finding => finding.question == trial.question)
+}
+
+pub fn Game.refusal(self, decision: Decision) -> Refusal? {
+  if @stage is not :deciding { return :not_now }
+  match decision {
+    :endorse(_) => none
+    :patch(school, excuse) if @academy.theory(school).can_attach(excuse, @academy.findings()) =>
+      none
+    :patch(_, _) => :needless_excuse
+    :run(trial) if @result_of(trial) is not none => :already_known
+    :run(trial) if trial.price > @pearls => :too_dear
+    :run(_) => none
+  }
+}
+
+pub fn Game.decide(edit self, decision: Decision) {
+  claim fails == ((old self).refusal(decision) is not none)
+  claim if fails { identical(self, old self) } else { @stage is :adjourned(_) }
+
+  // No decision moves the drill or the calendar, and the player always has one to make.
+  claim @season == old @season and @depth() == (old self).depth()
+  claim if old @stage is :deciding and decision is :endorse(_) { succeeds }
+  claim if succeeds {
+    @pearls == old @pearls - if decision is :run(trial) { trial.price } else { 0 }
+  }
+
+  if @refusal(decision) is some(reason) { fail reason }
+  match decision {
+    :endorse(school) => @academy.endorse(school, @season)
+    :patch(school, excuse) => @academy.attach(Patch { school, excuse, season: @season })
+    :run(trial) => {
+      @pearls -= trial.price
+      finding = @drill.answer(trial.question)
+      @academy.record(Fact { finding, season: @season, is_from_test: true })
+    }
+  }
+
+  defections = debate.hold(edit @academy, @season)
+  works = prepare(edit @city, @academy, is_proclaimed: decision is :endorse(_))
+  @stage = :adjourned(Minutes { decision, defections, works })
+}
+
+// One ward follows the largest school, and one follows the Academy, or two after an endorsement.
+fn prepare(edit city: City, academy: Academy, is_proclaimed: Bool) -> List<Work> {
+  var advisers: List<School> = [academy.largest_school(), academy.endorsed]
+  if is_proclaimed { advisers.push(academy.endorsed) }
+  var works = List<Work>()
+  for school in advisers {
+    if city.prepare(academy.forecast(school)) is some(ward) { works.push(Work { ward, school }) }
+  }
+
+  works
+}
+
+// Begins the next season, or the Day.
+pub fn Game.go_on(edit self) {
+  claim succeeds == (old @stage is :adjourned(_))
+  claim if fails { identical(self, old self) }
+  claim if succeeds and old @season < last_season {
+    @season == old @season + 1 and @stage is :deciding
+  }
+
+  claim if succeeds and old @season == last_season { @stage is :over and @depth() == ice_meters }
+
+  if @stage is not :adjourned(_) { fail Refusal.not_now }
+  if @season == last_season {
+    @stage = :over
+    return
+  }
+
+  @season += 1
+  @stage = :deciding
+  @academy.record(Fact { finding: @news(), season: @season })
+  @was_foreseen = @academy.theory(@academy.endorsed).predicts(@news())
+  @pearls += stipend + if @was_foreseen { foresight_prize } else { 0 }
+}
+
+// Two games with one drill find it at the same depth in the same season, whatever they believe.
+pub proof fn belief_moves_no_ice(one: Game, other: Game) {
+  require one.drill == other.drill and one.season == other.season
+  require (one.stage is :over) == (other.stage is :over)
+  claim one.depth() == other.depth() and one.news() == other.news()
+}

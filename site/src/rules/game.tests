@@ -1,0 +1,63 @@
+import ./fixtures { plain_drill, played }
+
+test "a game opens on the hum, which the Solid Roof can't explain" {
+  game = Game(plain_drill)
+  expect game.academy.findings() == [:hum]
+  expect game.academy.theory(game.academy.endorsed).verdict(:hum) == :conflict
+  expect (game.pearls, game.depth()) == (3, 1900)
+}
+
+test "a test is paid for once, and only with pearls in hand" {
+  var game = Game(plain_drill)
+  expect game.decide(:run(:survey)) fails Refusal.too_dear
+  game.decide(:run(:bait))
+  expect (game.pearls, game.result_of(:bait)) == (0, :ignores_bait)
+  game.go_on()
+  expect game.decide(:run(:bait)) fails Refusal.already_known
+}
+
+test "there is one decision in a season, and it can't be skipped" {
+  var game = Game(plain_drill)
+  expect game.go_on() fails Refusal.not_now
+  game.decide(:endorse(:worm))
+  expect game.decide(:endorse(:crack)) fails Refusal.not_now
+}
+
+test "an excuse has to explain something" {
+  var game = Game(plain_drill)
+  expect game.decide(:patch(:worm, :flute)) fails Refusal.needless_excuse
+  game.decide(:patch(:roof, :flute))
+  expect game.academy.theory(:roof).verdict(:hum) == :excused
+}
+
+test "the city pays more when the endorsed theory foresaw the news" {
+  expect played([:endorse(:singer)]).pearls == 6
+  expect played([:endorse(:worm)]).pearls == 4
+  expect played([:endorse(:crack)]).pearls == 4
+}
+
+test "an endorsement rebuilds two wards, and then the largest school and the Academy get one each" {
+  var game = played([:endorse(:worm)])
+  expect game.city.wards.count(ward => ward.arrival == :beast) == 2
+  game.decide(:run(:bait))
+  :adjourned(minutes) = game.stage else panic("the season should be over")
+  expect minutes.works == [Work { ward: 5, school: :roof }, Work { ward: 9, school: :worm }]
+}
+
+test "the drill goes the same way whatever is decided" (
+  seed: u32,
+  decisions: [Decision; last_season],
+) {
+  drill = Drill.from_seed(seed)
+  var game = Game(drill), meters = 0
+  for decision in decisions {
+    if game.news() != :restarts { meters += 1900 }
+    expect game.depth() == meters
+    game.decide(if game.refusal(decision) is none { decision } else { :endorse(:crack) })
+    game.go_on()
+  }
+
+  expect game.stage == :over and game.depth() == 19_000
+  expect game.academy.facts.filter(fact => not fact.is_from_test).map(fact => fact.finding.question)
+    == drill.news
+}
