@@ -7,11 +7,7 @@ import ./theory { School }
 pub fn hold(edit academy: Academy, season: Int) -> List<Defection> {
   claim academy.remembers(old academy) and academy.facts == old academy.facts
 
-  for school in School.all {
-    // Only the player may patch the theory that has the Academy's seal.
-    if school != academy.endorsed { defend(edit academy, school, season) }
-  }
-
+  defend(edit academy, season)
   var defections = List<Defection>()
   for scholar in Scholar.all {
     if academy.reconsider(scholar, season) is some(defection) { defections.push(defection) }
@@ -21,12 +17,18 @@ pub fn hold(edit academy: Academy, season: Int) -> List<Defection> {
   defections
 }
 
-// A school's proudest follower patches it, if some excuse would quiet their own doubts.
-fn defend(edit academy: Academy, school: School, season: Int) {
-  champion = academy.followers(school).first() else return
-  excuse = best_excuse(academy, champion, school) else return
-  academy.attach(Patch { school, excuse, season, author: champion })
-  academy.publish(champion, :defense, school, season)
+// The school with the most conflicts gets a patch from its proudest follower, if one would quiet
+// their doubts. Only the player may patch the theory that has the Academy's seal.
+fn defend(edit academy: Academy, season: Int) {
+  var schools = School.all.filter(school => school != academy.endorsed)
+  schools.sort_by(school => -academy.standing(school).conflicts)
+  for school in schools {
+    author = academy.followers(school).first() else continue
+    excuse = best_excuse(academy, author, school) else continue
+    academy.attach(Patch { school, excuse, season, author })
+    academy.publish(author, :defense, school, season)
+    return
+  }
 }
 
 fn best_excuse(academy: Academy, scholar: Scholar, school: School) -> Excuse? {
