@@ -21,3 +21,10 @@ pub fn played(decisions: [Decision], drill: Drill = plain_drill) -> Game {
 
   game
 }
+
+// The decisions that bring the plain drill to the best ending.
+pub const road_to_hello: List<Decision> = [
+  :endorse(:upstairs), :patch(:upstairs, :flute), :endorse(:upstairs), :run(:survey),
+  :patch(:upstairs, :anchor), :run(:hail), :patch(:upstairs, :ear), :patch(:upstairs, :bent),
+  :patch(:upstairs, :office), :patch(:upstairs, :kettle),
+]

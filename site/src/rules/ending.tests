@@ -1,0 +1,46 @@
+import ./drill { last_season }
+import ./fixtures { plain_drill, played, road_to_hello }
+import ./game { Decision }
+import ./theory { School }
+
+// Makes the opening decisions, and then stands by the school until the Day.
+fn standing_by(school: School, opening: [Decision] = []) -> Ending {
+  outcome(played(List.filled_by(last_season, at => opening.get(at) else :endorse(school))))
+}
+
+// Has the school find out where the drill is.
+fn surveying(school: School) -> List<Decision> {
+  [:endorse(school), :endorse(school), :endorse(school), :run(:survey), :patch(school, :anchor)]
+}
+
+test "twelve wards and seven scholars begin by expecting nothing" {
+  expect voices(played([])) == List.filled(19, Forecast {})
+}
+
+test "each part of a consensus needs its own majority" {
+  consensus = Consensus.of([
+    Forecast { arrival: :god, place: :town, greeting: :lamps },
+    Forecast { arrival: :beast, place: :town },
+    Forecast { arrival: :visitor, place: :docks },
+  ])
+  expect consensus == Consensus { arrival: none, place: :town, greeting: none }
+}
+
+test "standing by a theory brings its own ending, in the wrong place" {
+  expect School.all.map(school => standing_by(school))
+    == [:minutes, :lifeless, :rear_guard, :schism, :wrong_door]
+}
+
+test "a survey and a patch put the city in the right place" {
+  expect School.all.map(school => standing_by(school, surveying(school)))
+    == [:fence, :near_miss, :trophy, :idol, :reception]
+}
+
+test "a city that changes its mind at the last moment agrees on nothing" {
+  late_convert = List.filled(7, Decision.endorse(:crack)) + [:endorse(:upstairs)]
+  expect standing_by(:upstairs, late_convert) == :footnote
+  expect Ending.of(Consensus { arrival: none, place: :docks, greeting: :drums }, plain_drill)
+    == :symposium
+}
+
+test "the best ending can be won" { expect outcome(played(road_to_hello)) == :hello }
