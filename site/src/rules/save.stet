@@ -1,0 +1,51 @@
+// A saved game is its seed and its decisions. The rest is worked out again, so even a save that
+// has been edited by hand can't break a rule.
+import json { Json }
+import ./drill { Drill }
+import ./ending { Ending, outcome }
+import ./game { Decision, Game }
+
+pub data Save {
+  seed: u32,
+  decisions: List<Decision> = [],
+  // Whether the player is still reading what came of the last decision.
+  is_reading: Bool = false,
+  // The endings that have been reached, in this game or an earlier one.
+  endings: List<Ending> = [],
+}
+
+pub Save is Json
+
+pub fn Save.game(self) -> Game {
+  claim result.drill == Drill.from_seed(@seed)
+
+  var game = Game(Drill.from_seed(@seed))
+  for decision in @decisions {
+    if game.stage is :adjourned(_) {
+      game.go_on() catch _ { never }
+    }
+
+    game.decide(decision) catch _ { continue }
+  }
+
+  if game.stage is :adjourned(_) and not @is_reading {
+    game.go_on() catch _ { never }
+  }
+
+  game
+}
+
+// A refused decision, such as the second of a double click, is dropped.
+pub fn Save.decide(edit self, decision: Decision) {
+  if @game().refusal(decision) is not none { return }
+  @decisions.push(decision)
+  @is_reading = true
+}
+
+pub fn Save.go_on(edit self) {
+  @is_reading = false
+  game = @game()
+  if game.stage is :over and not @endings.has(outcome(game)) { @endings.push(outcome(game)) }
+}
+
+pub fn Save.start_over(edit self, seed: u32) { self = Save { seed, endings: @endings } }

@@ -1,0 +1,49 @@
+import ./fixtures { played }
+
+fn finish(edit save: Save, decision: Decision) {
+  for _ in 0..10 {
+    save.decide(decision)
+    save.go_on()
+  }
+}
+
+test "a save replays to the game that was played" {
+  var save = Save { seed: 7 }
+  save.decide(:endorse(:worm))
+  expect save.game().stage is :adjourned(_)
+  save.go_on()
+  save.decide(:run(:bait))
+  save.go_on()
+  expect save.game() == played([:endorse(:worm), :run(:bait)], drill: Drill.from_seed(7))
+  expect json.try_decode<Save>(json.encode(save)) == save
+}
+
+test "a step that is taken twice counts once" {
+  var save = Save { seed: 7 }
+  save.decide(:endorse(:worm))
+  save.decide(:endorse(:crack))
+  save.go_on()
+  save.go_on()
+  expect save.decisions == [:endorse(:worm)] and save.game().season == 2
+}
+
+test "a save with impossible decisions can still be finished" (
+  seed: u32,
+  decisions: [Decision; 12],
+  is_reading: Bool,
+) {
+  var save = Save { seed, decisions: decisions.map(decision => decision), is_reading }
+  save.go_on()
+  finish(edit save, :endorse(:roof))
+  expect save.game().stage == :over
+}
+
+test "endings are kept from game to game, and each is listed once" {
+  var save = Save { seed: 1 }
+  for seed in [u32(2), 3] {
+    finish(edit save, :endorse(:roof))
+    save.start_over(seed)
+  }
+
+  expect save == Save { seed: 3, endings: [:minutes] }
+}
