@@ -1,0 +1,158 @@
+// The moon in cross-section: the sky, the ice, the sea, and the drill on its way through.
+import browser
+import math { pi }
+import ../rules/drill { ice_meters }
+import ../rules/forecast { District }
+import ./paint {
+  Frame, Pen, Point, at, cycle, disc, faded, fill, glow, label, line, mix, scatter, stroke,
+}
+
+pub data Stage { width: F64, height: F64, surface: F64, roof: F64, seabed: F64 }
+
+pub fn Stage.of(frame: Frame) -> Stage {
+  Stage {
+    width: frame.width,
+    height: frame.height,
+    surface: 0.14 * frame.height,
+    roof: 0.46 * frame.height,
+    seabed: frame.height - 150.0,
+  }
+}
+
+pub fn Stage.middle_of(self, district: District) -> F64 {
+  @width * (F64(Int(district)) + 0.5) / 3.0
+}
+
+pub fn Stage.level_of(self, meters: F64) -> F64 { mix(@surface, @roof, meters / F64(ice_meters)) }
+
+pub fn draw_sky(pen: Pen, stage: Stage, site: District, time: F64) {
+  pen.fill_style = "#05060f"
+  pen.fill_rect(0, 0, stage.width, stage.surface + 10.0)
+  for star in 0..70 {
+    twinkle = 0.55 + 0.4 * (time * (0.6 + scatter(star, 3)) + F64(star)).sin()
+    (x, y) = (scatter(star, 1) * stage.width, scatter(star, 2) * stage.surface)
+    disc(pen, x, y, 0.5 + scatter(star, 4), faded("#ffffff", twinkle))
+  }
+
+  // The planet keeps out of the lander's way.
+  planet_x = stage.width * if site == :docks { 0.26 } else { 0.8 }
+  at(pen, planet_x, stage.surface + 6.0, () => draw_planet(pen), turn: -0.2)
+}
+
+fn draw_planet(pen: Pen) {
+  glow(pen, 0.0, 0.0, 130.0, "#e0a070", 0.3)
+  pen.clip(Path2D("M-80 0a80 80 0 0 1 160 0a80 80 0 0 1-160 0"), :nonzero)
+  for band, color in ["#b9875c", "#e6cba4", "#c07a4e", "#f0dfc0", "#a9643f", "#e3c196", "#c98e5e"] {
+    top = -86 + band * 14
+    fill(pen, "M-80 {top}q40 7 80 4t80-4v60h-160z", color)
+  }
+
+  fill(pen, "M14-30a15 8 0 0 1 30 0a15 8 0 0 1-30 0", "#b5452c")
+  glow(pen, -75.0, -10.0, 110.0, "#05060f", 0.8)
+}
+
+pub fn draw_sea(pen: Pen, stage: Stage, time: F64) {
+  water = pen.create_linear_gradient(0, stage.roof, 0, stage.height)
+  water.add_color_stop(0, "#0b3850")
+  water.add_color_stop(0.45, "#071f36")
+  water.add_color_stop(1, "#0d2238")
+  pen.fill_style = water
+  pen.fill_rect(0, stage.roof - 20.0, stage.width, stage.height)
+  for mote in 0..50 {
+    x = scatter(mote, 5) * stage.width + 8.0 * (time * 0.4 + F64(mote)).sin()
+    y = mix(stage.roof, stage.height, cycle(scatter(mote, 6) + time * 0.008))
+    disc(pen, x, y, 0.6 + scatter(mote, 7), "#9fdcec40")
+  }
+}
+
+pub fn draw_ice(pen: Pen, stage: Stage) {
+  ice = pen.create_linear_gradient(0, stage.surface, 0, stage.roof)
+  ice.add_color_stop(0, "#eef6f8")
+  ice.add_color_stop(0.25, "#b4d8e6")
+  ice.add_color_stop(0.7, "#5d9fbf")
+  ice.add_color_stop(1, "#2f7396")
+  pen.fill_style = ice
+  pen.fill(Path2D(ice_outline(stage)))
+  for layer in 1..7 {
+    y = mix(stage.surface, stage.roof, F64(layer) / 7.0)
+    swell = 24.0 * (scatter(layer, 8) - 0.5)
+    stroke(
+      pen,
+      "M0 {y}q{stage.width / 4.0} {swell} {stage.width / 2.0} 0t{stage.width / 2.0} 0",
+      "#ffffff30",
+    )
+  }
+
+  for flaw in 0..16 {
+    (x, y) = (
+      scatter(flaw, 9) * stage.width,
+      mix(stage.surface + 12.0, stage.roof - 60.0, scatter(flaw, 10)),
+    )
+    at(
+      pen,
+      x,
+      y,
+      () => stroke(pen, "M0 0l5 12-6 9 7 14m-7-14l-8 6", "#ffffff48", width: 1.0),
+      turn: scatter(flaw, 11) - 0.5,
+    )
+  }
+}
+
+fn ice_outline(stage: Stage) -> Text {
+  points = 48
+  var outline = "M0 {stage.surface}"
+  for point in 0..=points {
+    outline.add(
+      "L{stage.width * F64(point) / F64(points)} {stage.surface - 5.0 * scatter(point, 12)}"
+    )
+  }
+
+  for point in reverse 0..=points {
+    icicle = if point % 2 == 1 { 3.0 + 20.0 * scatter(point, 13).pow(3.0) } else { -3.0 }
+    outline.add("L{stage.width * F64(point) / F64(points)} {stage.roof + icicle}")
+  }
+
+  outline
+}
+
+// The hum spreads out from the drill, and down through the sea.
+pub fn draw_hum(pen: Pen, probe: Point, time: F64) {
+  pen.line_width = 1.5
+  for wave in 0..5 {
+    age = cycle(time * 0.14 + F64(wave) / 5.0)
+    pen.stroke_style = faded("#fff1c9", 0.55 * (1.0 - age).pow(1.5))
+    pen.begin_path()
+    pen.arc(probe.x, probe.y, 16.0 + 400.0 * age, 0.12 * pi, 0.88 * pi)
+    pen.stroke()
+  }
+}
+
+// The probe's point is its tip.
+pub fn draw_drill(pen: Pen, stage: Stage, probe: Point, meters: Int) {
+  top = Point { x: probe.x, y: stage.surface - 2.0 }
+  line(pen, top, Point { ..probe, y: min(probe.y - 8.0, stage.roof) }, "#1c4a66", width: 9.0)
+  line(pen, top, probe, "#ffd9a0", width: 1.2)
+  glow(pen, probe.x, probe.y, 46.0, "#ff9d42", 0.75)
+  at(pen, probe.x, probe.y, () => {
+    fill(pen, "M-7-38a7 4 0 0 1 14 0v27h-14z", "#f4f1ea")
+    fill(pen, "M-7-30h14v4h-14zM-7-16h14v5h-14z", "#39465a")
+    fill(pen, "M-7-11h14q-1 8-7 12q-6-4-7-12", "#ff7a1a")
+  })
+
+  at(pen, top.x, top.y, () => draw_lander(pen))
+  if probe.y < stage.roof {
+    label(pen, "{meters.with_commas()} m", probe.x + 50.0, probe.y - 12.0, 17.0, "#08263a")
+  }
+}
+
+fn draw_lander(pen: Pen) {
+  stroke(
+    pen,
+    "M-14-22l-14 21h-5M14-22l14 21h5M-9-20l9 18 9-18M8-38v-12M-12-38v-20",
+    "#c9d2de",
+    width: 2.0,
+  )
+  fill(pen, "M-18-20l-3-10 6-9h30l6 9-3 10z", "#e2b13c")
+  fill(pen, "M0-58a11 11 0 0 0 18 6z", "#f4f1ea")
+  disc(pen, -12.0, -59.0, 2.0, "#ff5a4a")
+}

@@ -1,0 +1,19 @@
+import json
+import test_tabs { BrowserTab, open_blank_tab }
+import ./rules/drill { Drill }
+import ./rules/fixtures { plain_drill }
+import ./rules/game { Decision }
+import ./rules/save { Save }
+
+// This seed gives the drill that the rules' tests use, so the same decisions work on both.
+const seed: u32 = 1782
+expect Drill.from_seed(seed) == plain_drill
+
+// Opens the page on a game in which these decisions have been made.
+pub fn open_game(decisions: List<Decision> = []) -> BrowserTab {
+  tab = open_blank_tab()
+  tab.store(:local, "ceiling", json.encode(Save { seed, decisions }))
+  tab.set_frame_rate(2)
+  tab.visit("/")
+  tab
+}

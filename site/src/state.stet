@@ -1,0 +1,21 @@
+// The game in progress, which is kept in the browser's storage.
+import storage
+import ./rules/game { Decision }
+import ./rules/save { Save }
+
+var first_save = Save { seed: new_seed() }
+live slot = storage.slot("ceiling", @first_save)
+
+pub live game = @slot.value.game()
+pub live endings = @slot.value.endings
+
+fn new_seed() -> u32 { u32.wrap(Random.below(1_000_000_000)) }
+
+pub fn decide(decision: Decision) { @slot.change(save => save.decide(decision)) }
+
+pub fn go_on() { @slot.change(save => save.go_on()) }
+
+pub fn start_over() {
+  seed = new_seed()
+  @slot.change(save => save.start_over(seed))
+}

@@ -1,0 +1,8 @@
+.world { position: sticky; top: 0; height: 100dvh; display: flex; flex-direction: column; background: var(--deep); color: #dcebf2 }
+
+canvas { flex: 1; min-height: 0; width: 100% }
+
+@media (max-width: 62rem) {
+  .world { position: static; height: auto }
+  canvas { flex: none; height: min(107vw, 60dvh) }
+}

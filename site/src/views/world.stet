@@ -1,0 +1,28 @@
+// The left side of the page: the picture of the world.
+import browser
+import ../draw/paint { each_frame }
+import ../draw/scene { Scene }
+import ../rules/drill { ice_meters }
+import ../state
+
+fn animate(canvas: HTMLCanvasElement) {
+  pen = canvas.get_context("2d") else return
+  var scene = Scene()
+  await each_frame((time, seconds) => {
+    scene.follow(state.game, seconds)
+    scene.draw(pen, state.game, time)
+  })
+}
+
+pub view World() {
+  live depth = "{state.game.depth().with_commas()} of {ice_meters.with_commas()} meters"
+
+  <section class="world" aria-label="The world">
+    <canvas
+      id="scene"
+      role="img"
+      aria-label="The drill is through {@depth} of ice, above {state.game.drill.site.text}."
+      on.mount={await animate(element)}
+    ></canvas>
+  </section>
+}
