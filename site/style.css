@@ -18,7 +18,7 @@
 
 body { background: var(--paper); color: var(--ink) }
 
-.game { display: grid; grid-template-columns: minmax(22rem, 37%) minmax(0, 1fr); min-height: 100dvh }
+.game { display: grid; grid-template-columns: minmax(22rem, 37%) minmax(0, 1fr); min-height: 100dvh; background: var(--paper); color: var(--ink) }
 
 .desk { display: flex; flex-direction: column; gap: .8rem; padding: .9rem 1.5rem 1.5rem; max-width: 66rem; width: 100%; margin-inline: auto }
 

@@ -1,29 +1,9 @@
 // The moon in cross-section: the sky, the ice, the sea, and the drill on its way through.
 import browser
 import math { pi }
-import ../rules/drill { ice_meters }
 import ../rules/forecast { District }
-import ./paint {
-  Frame, Pen, Point, at, cycle, disc, faded, fill, glow, label, line, mix, scatter, stroke,
-}
-
-pub data Stage { width: F64, height: F64, surface: F64, roof: F64, seabed: F64 }
-
-pub fn Stage.of(frame: Frame) -> Stage {
-  Stage {
-    width: frame.width,
-    height: frame.height,
-    surface: 0.14 * frame.height,
-    roof: 0.46 * frame.height,
-    seabed: frame.height - 150.0,
-  }
-}
-
-pub fn Stage.middle_of(self, district: District) -> F64 {
-  @width * (F64(Int(district)) + 0.5) / 3.0
-}
-
-pub fn Stage.level_of(self, meters: F64) -> F64 { mix(@surface, @roof, meters / F64(ice_meters)) }
+import ./paint { Pen, Point, at, cycle, disc, faded, fill, glow, label, line, mix, scatter, stroke }
+import ./stage { Stage }
 
 pub fn draw_sky(pen: Pen, stage: Stage, site: District, time: F64) {
   pen.fill_style = "#05060f"

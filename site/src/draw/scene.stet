@@ -1,16 +1,31 @@
 // The picture of the world, which shows the player what nobody in it can see.
 import browser
+import ../rules/city { Ward, ward_count }
+import ../rules/forecast { Forecast }
 import ../rules/game { Game }
-import ./moon { Stage }
-import ./paint { Frame, Pen, Point, approach, begin_frame }
+import ./moon
+import ./paint { Frame, Pen, Point, approach, at, begin_frame, mix, scatter }
+import ./stage { Stage }
+import ./town
+import ./wards { color_of, draw_ward }
+
+const citizens_a_ward = 3
+
+// A ward's building, and how far it has risen, from 0 to 1.
+data Building { forecast: Forecast = Forecast {}, growth: F64 = 1.0 }
 
 // The picture lags behind the game, so that each change can be watched.
-pub type Scene { meters: F64 = 0.0 }
+pub type Scene { meters: F64 = 0.0, buildings: [Building; ward_count] = [Building {}; ward_count] }
 
 pub fn Scene.new() -> Scene { Scene {} }
 
 pub fn Scene.follow(edit self, game: Game, seconds: F64) {
   @meters = approach(@meters, F64(game.depth()), seconds)
+  for ward, forecast in game.city.wards {
+    edit building = @buildings[ward]
+    if building.forecast != forecast { building = Building { forecast, growth: 0.0 } }
+    building.growth = approach(building.growth, 1.0, seconds)
+  }
 }
 
 pub fn Scene.draw(self, pen: Pen, game: Game, time: F64) {
@@ -19,7 +34,46 @@ pub fn Scene.draw(self, pen: Pen, game: Game, time: F64) {
   probe = Point { x: stage.middle_of(site), y: stage.level_of(@meters) }
   moon.draw_sky(pen, stage, site, time)
   moon.draw_sea(pen, stage, time)
+  town.draw_seabed(pen, stage, time)
+  @draw_beams(pen, stage)
   moon.draw_ice(pen, stage)
   if game.season != game.drill.stall { moon.draw_hum(pen, probe, time) }
+  for row in 0..2 {
+    for ward in row..ward_count by 2 { @draw_building(pen, stage, ward, time) }
+  }
+
+  @draw_citizens(pen, stage, time)
   moon.draw_drill(pen, stage, probe, game.depth())
+}
+
+fn Scene.draw_beams(self, pen: Pen, stage: Stage) {
+  for ward, building in @buildings {
+    place = building.forecast.place else continue
+    color = color_of(building.forecast.arrival)
+    town.draw_beam(pen, stage.plot_of(ward), stage.roof_above(place), color)
+  }
+}
+
+fn Scene.draw_building(self, pen: Pen, stage: Stage, ward: Ward, time: F64) {
+  (building, plot) = (@buildings[ward], stage.plot_of(ward))
+  watched = building.forecast.place.map(place => stage.roof_above(place))
+    else Point { ..plot, y: 0.0 }
+  aim = (watched.x - plot.x).atan2(plot.y - watched.y)
+  at(pen, plot.x, plot.y, scale: building.growth, () => {
+    draw_ward(pen, building.forecast, aim, time + F64(ward))
+  })
+}
+
+fn Scene.draw_citizens(self, pen: Pen, stage: Stage, time: F64) {
+  for citizen in 0..ward_count * citizens_a_ward {
+    ward = citizen / citizens_a_ward
+    own_time = time + 20.0 * scatter(citizen, 30)
+    place = Point {
+      x: stage.plot_of(ward).x + 30.0 * (own_time * 0.25).sin(),
+      y: mix(stage.seabed - 30.0, stage.roof + 70.0, scatter(citizen, 31).pow(2.0))
+        + 8.0 * own_time.sin(),
+    }
+
+    town.draw_citizen(pen, place, @buildings[ward].forecast, own_time)
+  }
 }

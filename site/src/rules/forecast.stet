@@ -3,11 +3,11 @@ import ./findings { Finding }
 import ./theory { Theory }
 
 pub table Arrival | finding: Finding | text: Str {
-  nothing         | :nothing_comes   | "Nothing"
-  collapse        | :collapse_comes  | "A collapse"
-  beast           | :beast_comes     | "A beast"
-  god             | :god_comes       | "A god"
-  visitor         | :visitor_comes   | "A visitor"
+  nothing         | :nothing_comes   | "nothing"
+  collapse        | :collapse_comes  | "a collapse"
+  beast           | :beast_comes     | "a beast"
+  god             | :god_comes       | "a god"
+  visitor         | :visitor_comes   | "a visitor"
 }
 
 pub table District | finding: Finding | bearing: Finding | text: Str {

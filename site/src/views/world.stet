@@ -1,9 +1,10 @@
-// The left side of the page: the picture of the world.
+// The left side of the page: the picture of the world, and the count of what it expects.
 import browser
 import ../draw/paint { each_frame }
 import ../draw/scene { Scene }
 import ../rules/drill { ice_meters }
 import ../state
+import ./expectations { Expectations }
 
 fn animate(canvas: HTMLCanvasElement) {
   pen = canvas.get_context("2d") else return
@@ -24,5 +25,6 @@ pub view World() {
       aria-label="The drill is through {@depth} of ice, above {state.game.drill.site.text}."
       on.mount={await animate(element)}
     ></canvas>
+    <Expectations/>
   </section>
 }

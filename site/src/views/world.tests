@@ -26,3 +26,22 @@ test "the drill is drawn above its district, at its depth, whatever is believed"
     tab.close()
   }
 }
+
+// The color of a ward's plinth. The picture is 600 units wide in this window.
+fn plinth(tab: BrowserTab, ward: Int) -> (Int, Int, Int) {
+  box = tab.bounding_box(canvas)
+  rise = if ward % 2 == 0 { 115.0 } else { 37.0 }
+  color =
+    tab.color_at(canvas, box.width * F64(ward + 1) / 13.1, box.height - rise * box.width / 600.0)
+  (color.r, color.g, color.b)
+}
+
+test "each ward is drawn as built for what it expects" {
+  tab = open_game([:endorse(:worm)])
+  wait(5s)
+  coral = (244, 128, 106)
+  slate = (157, 180, 196)
+  for ward in 0..12 {
+    expect plinth(tab, ward) == if ward is 2 | 5 { coral } else { slate }
+  }
+}
