@@ -14,13 +14,35 @@
   --faint-ink: #6a5f4e;
   --rule: #cdbf9f;
   --deep: #081626;
+  --good: #22603c;
+  --good-wash: #dbe8cc;
+  --bad: #a82c22;
+  --patched: #8a5a00;
+  --patched-wash: #f7e3b5;
 }
 
 body { background: var(--paper); color: var(--ink) }
 
+h1, h2, h3, p { margin: 0; max-width: none }
+
 .game { display: grid; grid-template-columns: minmax(22rem, 37%) minmax(0, 1fr); min-height: 100dvh; background: var(--paper); color: var(--ink) }
 
 .desk { display: flex; flex-direction: column; gap: .8rem; padding: .9rem 1.5rem 1.5rem; max-width: 66rem; width: 100%; margin-inline: auto }
+
+/* Headlines, in the bulletin and elsewhere. */
+.kicker { color: var(--bad); font-size: .75rem; font-weight: 700; letter-spacing: .1em; text-transform: uppercase }
+.kicker + h2 { margin-bottom: .15rem; font-size: 1.65rem; line-height: 1.15 }
+
+.school-roof { --school: #47627a }
+.school-crack { --school: #6c4ab0 }
+.school-worm { --school: #b8432c }
+.school-singer { --school: #8a6500 }
+.school-upstairs { --school: #17744e }
+
+.verdict-fits { color: var(--good) }
+.verdict-excused { color: var(--patched) }
+.verdict-silent { color: var(--faint-ink) }
+.verdict-conflict { color: var(--bad); font-weight: 700 }
 
 @media (max-width: 62rem) {
   .game { display: block }

@@ -11,11 +11,26 @@ pub live endings = @slot.value.endings
 
 fn new_seed() -> u32 { u32.wrap(Random.below(1_000_000_000)) }
 
-pub fn decide(decision: Decision) { @slot.change(save => save.decide(decision)) }
+pub fn decide(decision: Decision) {
+  @slot.change(save => save.decide(decision))
+  show_bulletin()
+}
 
-pub fn go_on() { @slot.change(save => save.go_on()) }
+pub fn go_on() {
+  @slot.change(save => save.go_on())
+  show_bulletin()
+}
 
 pub fn start_over() {
   seed = new_seed()
   @slot.change(save => save.start_over(seed))
+}
+
+// Each step is answered in the bulletin, which may have been scrolled out of sight.
+action show_bulletin() {
+  restart if running
+
+  await next_draw()
+  Window.focus("bulletin")
+  Window.scroll_into_view("bulletin")
 }

@@ -1,0 +1,18 @@
+// What has become of each consequence that is listed under a theory's claims and patches.
+import ./findings { Finding }
+import ./theory { Theory }
+
+pub type Fate = untested | confirmed | refuted | excused | overruled
+
+pub fn Fate.of(consequence: Finding, theory: Theory, facts: [Finding]) -> Fate {
+  // Whatever else has happened to it, a consequence that a fact contradicts is marked as one.
+  claim (result is :refuted | :excused) == any fact in facts { fact.contradicts(consequence) }
+  claim if result == :confirmed { facts.has(consequence) and theory.predicts(consequence) }
+
+  if facts.first_where(fact => fact.contradicts(consequence)) is some(fact) {
+    return if theory.predicts(fact) { :excused } else { :refuted }
+  }
+
+  if not theory.predicts(consequence) { return :overruled }
+  if facts.has(consequence) { :confirmed } else { :untested }
+}

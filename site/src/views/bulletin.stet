@@ -1,0 +1,42 @@
+// The top of the desk, which has this season's observation until a decision has been made.
+import ../rules/drill { last_season }
+import ../rules/game { foresight_prize, stipend }
+import ../state
+import ../words/names { name_of }
+import ../words/reports { report_of }
+
+pub view Bulletin() {
+  <section id="bulletin" class="bulletin" aria-label="Bulletin" tabindex="-1">
+    match state.game.stage {
+      :deciding => <Observation/>
+      :adjourned(_) => <Gazette/>
+      :over => <h2>"The probe has come through"</h2>
+    }
+  </section>
+}
+
+view Observation() {
+  live game = state.game
+  live report = report_of(@game.news())
+  live endorsed = name_of(@game.academy.endorsed)
+
+  <p class="kicker">"Observed: {@game.news().text}"</p>
+  <h2>{@report.headline}</h2>
+  <p>{@report.story}</p>
+  <p class="prompt">
+    if @game.was_foreseen {
+      "The city pays {stipend + foresight_prize} pearls, since {@endorsed} foresaw this. "
+    } else if @game.season > 1 {
+      "The city pays only {stipend} pearl, since {@endorsed} did not foresee this. "
+    } else {
+      "You can see the drill. They can't, and you have {last_season} seasons to get them ready. "
+    }
+    <strong>"Choose one: endorse a theory, attach an excuse, or pay for a test."</strong>
+  </p>
+}
+
+view Gazette() {
+  <button class="primary" on.click={state.go_on()}>
+    if state.game.season == last_season { "Wait for the Day" } else { "Next season" }
+  </button>
+}

@@ -1,0 +1,91 @@
+// The five theories, and the one that is open on the desk.
+import widgets/tabs
+import ../rules/ideas { Idea }
+import ../rules/theory { School }
+import ../state
+import ../words/names { excuse_text, forecast_text, name_of, verdict_text }
+import ./consequences { Consequences }
+
+// Until the player picks a theory, the endorsed one is open.
+var picked: School? = none
+
+live academy = state.game.academy
+live open_school = @picked else @academy.endorsed
+
+pub view Theories() {
+  <tabs.Tabs
+    id="schools"
+    class="schools"
+    aria-label="Theories"
+    items={School.all}
+    selected={@open_school}
+    on.select={@picked = value}
+  >
+    view label(school) { <Cover school={school}/> }
+  </tabs.Tabs>
+  <tabs.Panel id="schools"><Treatise school={@open_school}/></tabs.Panel>
+}
+
+view Cover(school: School) {
+  live verdict = @academy.theory(school).verdict(state.game.news())
+
+  <span class="cover school-{school.name}">
+    <strong>{school.title}</strong>
+    <span class="followers">
+      {@academy.followers(school).size.with_noun("scholar", "scholars")}
+    </span>
+    <span class="verdict verdict-{@verdict.name}">"News: {verdict_text(@verdict)}"</span>
+    if school == @academy.endorsed { <span class="seal">"Endorsed"</span> }
+  </span>
+}
+
+view Treatise(school: School) {
+  live theory = @academy.theory(school)
+  live facts = @academy.findings()
+  live silences = @facts.filter(fact => @theory.verdict(fact) == :silent)
+
+  <article class="treatise school-{school.name}">
+    <header>
+      <p class="forecast">
+        "On the Day it expects " <strong>{forecast_text(@academy.forecast(school))}</strong> "."
+      </p>
+      <Choices school={school}/>
+    </header>
+    <div class="ideas">
+      <ol>
+        for at, idea in @theory.ideas() key at {
+          <li>
+            <Statement school={school} idea={idea}/>
+            <Consequences findings={idea.implies()} theory={@theory} facts={@facts}/>
+          </li>
+        }
+      </ol>
+      if not @silences.is_empty() {
+        <p class="silences">"It is silent on: {@silences.map(fact => fact.text).join("; ")}."</p>
+      }
+    </div>
+  </article>
+}
+
+view Statement(school: School, idea: Idea) {
+  match idea {
+    :tenet(tenet) => <p class="statement">{tenet.text}</p>
+    :patch(excuse) => <p class="statement patch">{excuse_text(school, excuse)}</p>
+  }
+}
+
+view Choices(school: School) {
+  <div class="row choices">
+    <button
+      class="primary"
+      disabled={state.game.stage is not :deciding}
+      on.click={state.decide(:endorse(school))}
+    >
+      if school == @academy.endorsed {
+        "Stand by {name_of(school)}"
+      } else {
+        "Endorse {name_of(school)}"
+      }
+    </button>
+  </div>
+}

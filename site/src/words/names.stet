@@ -1,0 +1,23 @@
+// Small pieces of wording that several views share.
+import ../rules/forecast { Forecast }
+import ../rules/ideas { Excuse }
+import ../rules/theory { School, Verdict }
+
+pub fn excuse_text(school: School, excuse: Excuse) -> Text { "{school.subject} {excuse.words}." }
+
+// A school's title, as it's written in the middle of a sentence.
+pub fn name_of(school: School) -> Text { school.title.replace("The ", "the ") }
+
+pub fn forecast_text(forecast: Forecast) -> Text {
+  var text: Text = forecast.arrival.text
+  if forecast.place is some(place) { text.add(", at {place.text}") }
+  if forecast.greeting is some(signal) { text.add(", to be hailed with {signal.name}") }
+  text
+}
+
+pub table verdict_text(verdict: Verdict) -> Str {
+  :fits     => "✓ fits"
+  :excused  => "✗ excused"
+  :silent   => "? silent"
+  :conflict => "✗ conflict"
+}
