@@ -22,6 +22,9 @@ pub table Question | text: Str {
   greeting         | "How should it be hailed?"
 }
 
+// No observation or test can answer these.
+pub fn Question.is_about_the_day(self) -> Bool { self is :arrival | :place | :greeting }
+
 pub table Finding | question: Question | text: Str {
   hum             | :sound             | "a hum"
   silence         | :sound             | "silence"

@@ -15,10 +15,7 @@ pub view Consequences(findings: List<Finding>, theory: Theory, facts: List<Findi
   <ul class="consequences">
     for finding in findings key finding.name {
       fate = Fate.of(finding, theory, facts)
-      <li
-        class="fate-{fate.name}"
-        class.of-the-day={finding.question is :arrival | :place | :greeting}
-      >
+      <li class="fate-{fate.name}" class.of-the-day={finding.question.is_about_the_day()}>
         <span>{finding.text}</span>
         if fate != :untested { " " <b>{note_on(fate)}</b> }
       </li>

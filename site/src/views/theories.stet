@@ -3,8 +3,9 @@ import widgets/tabs
 import ../rules/ideas { Idea }
 import ../rules/theory { School }
 import ../state
-import ../words/names { excuse_text, forecast_text, name_of, verdict_text }
+import ../words/names { excuse_text, forecast_text, listed, name_of, verdict_text }
 import ./consequences { Consequences }
+import ./excuses { ExcusePicker }
 
 // Until the player picks a theory, the endorsed one is open.
 var picked: School? = none
@@ -61,7 +62,7 @@ view Treatise(school: School) {
         }
       </ol>
       if not @silences.is_empty() {
-        <p class="silences">"It is silent on: {@silences.map(fact => fact.text).join("; ")}."</p>
+        <p class="silences">"It is silent on: {listed(@silences)}."</p>
       }
     </div>
   </article>
@@ -75,12 +76,15 @@ view Statement(school: School, idea: Idea) {
 }
 
 view Choices(school: School) {
+  var is_picking = false
+  live is_closed = state.game.stage is not :deciding
+  live has_excuses = not @academy.theory(school).excuses(@academy.findings()).is_empty()
+
   <div class="row choices">
-    <button
-      class="primary"
-      disabled={state.game.stage is not :deciding}
-      on.click={state.decide(:endorse(school))}
-    >
+    <button disabled={@is_closed or not @has_excuses} on.click={@is_picking = true}>
+      if @has_excuses { "Attach an excuse" } else { "Nothing to excuse" }
+    </button>
+    <button class="primary" disabled={@is_closed} on.click={state.decide(:endorse(school))}>
       if school == @academy.endorsed {
         "Stand by {name_of(school)}"
       } else {
@@ -88,4 +92,7 @@ view Choices(school: School) {
       }
     </button>
   </div>
+  if @is_picking {
+    <ExcusePicker school={school} on.close={@is_picking = false}/>
+  }
 }

@@ -1,4 +1,5 @@
 // Small pieces of wording that several views share.
+import ../rules/findings { Finding }
 import ../rules/forecast { Forecast }
 import ../rules/ideas { Excuse }
 import ../rules/theory { School, Verdict }
@@ -7,6 +8,8 @@ pub fn excuse_text(school: School, excuse: Excuse) -> Text { "{school.subject} {
 
 // A school's title, as it's written in the middle of a sentence.
 pub fn name_of(school: School) -> Text { school.title.replace("The ", "the ") }
+
+pub fn listed(findings: [Finding]) -> Text { findings.map(finding => finding.text).join("; ") }
 
 pub fn forecast_text(forecast: Forecast) -> Text {
   var text: Text = forecast.arrival.text

@@ -1,0 +1,45 @@
+import test_tabs { css }
+import ../helpers { open_game }
+
+with test_tabs
+
+test "an excuse patches the theory, and the conflict stays on the page" {
+  tab = open_game()
+  tab.click("Attach an excuse")
+  expect tab.texts(css(".offer strong"))
+    == ["The Roof is only clearing its throat.", "The Roof has swallowed a flute."]
+  tab.click("The Roof has swallowed a flute.")
+  expect tab.count(css("dialog")) == 0 and tab.is_focused(css("#bulletin"))
+  expect tab.texts(css(".statement.patch")) == ["The Roof has swallowed a flute."]
+  expect tab.texts(css(".fate-excused")) == ["silence ✗ excused"]
+  expect tab.texts(css(".school-roof .verdict")) == ["News: ✗ excused"]
+}
+
+test "an offer says what it explains, what it breaks, what it risks and what it means for the Day" {
+  tab = open_game(List.filled(6, :endorse(:worm)))
+  tab.click("Attach an excuse")
+  expect tab.texts(css("#effects-dead > *")) == [
+    "Explains: a straight path",
+    "Conflicts with: warm ice",
+    "Also predicts: no heartbeat",
+    "Would now expect a collapse, at the Farms",
+  ]
+  expect tab.texts(css("#effects-office > *"))
+    == ["Explains: it rests by a clock", "Also predicts: it ignores requests"]
+}
+
+test "backing out of the excuses costs nothing" {
+  tab = open_game()
+  tab.click("Attach an excuse")
+  tab.press("escape")
+  tab.click("Attach an excuse")
+  tab.click("Cancel")
+  expect tab.count(css("dialog")) == 0 and tab.count(css(".statement.patch")) == 0
+  expect tab.is_enabled("Stand by the Solid Roof")
+}
+
+test "a theory that explains everything can't be patched" {
+  tab = open_game()
+  tab.click(css(".cover.school-worm"))
+  expect tab.is_disabled("Nothing to excuse")
+}
