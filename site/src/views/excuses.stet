@@ -5,6 +5,7 @@ import ../rules/ideas { Excuse, Idea }
 import ../rules/theory { School }
 import ../state
 import ../words/names { excuse_text, forecast_text, listed, name_of }
+import ./figures { Doodle }
 
 live academy = state.game.academy
 
@@ -56,6 +57,7 @@ view Offer(school: School, excuse: Excuse, on.choose) {
     aria-describedby="effects-{excuse.name}"
     on.click={on.choose()}
   >
+    <Doodle excuse={excuse}/>
     <strong>{excuse_text(school, excuse)}</strong>
     <span class="effects" id="effects-{excuse.name}">
       <span class="verdict-fits">"Explains: {listed(@explained)}"</span>

@@ -8,7 +8,7 @@
 :global([aria-selected=true]) > .cover { border-color: var(--school); background: var(--plate); box-shadow: 0 0 0 1px var(--school), 0 3px 8px #0002 }
 .seal { position: absolute; top: -.7rem; left: 50%; translate: -50%; padding: 0 .5rem; border-radius: 1rem; background: var(--school); color: #fff; font-size: .68rem; letter-spacing: .08em; line-height: 1.45; text-transform: uppercase }
 
-.treatise { display: grid; grid-template-columns: minmax(0, 1fr); gap: .6rem 1.2rem }
+.treatise { display: grid; grid-template-columns: minmax(0, 44%) minmax(0, 1fr); gap: .6rem 1.2rem }
 .treatise > header { grid-column: 1 / -1; display: flex; flex-wrap: wrap; align-items: center; justify-content: space-between; gap: .4rem 1rem }
 .forecast { flex: 1 1 14rem; line-height: 1.25 }
 .forecast strong { color: var(--school) }
@@ -21,6 +21,7 @@ li { margin: 0 }
 .silences { margin-top: .6rem; color: var(--faint-ink); font-size: .9rem }
 
 @media (max-width: 40rem) {
+  .treatise { grid-template-columns: minmax(0, 1fr) }
   .schools { grid-template-columns: repeat(6, minmax(0, 1fr)); row-gap: .8rem }
   .schools :global([role=tab]) { grid-column: span 2 }
   .schools :global([role=tab]:nth-child(n + 4)) { grid-column: span 3 }

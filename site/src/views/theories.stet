@@ -6,6 +6,7 @@ import ../state
 import ../words/names { excuse_text, forecast_text, listed, name_of, verdict_text }
 import ./consequences { Consequences }
 import ./excuses { ExcusePicker }
+import ./figures { Diagram }
 
 // Until the player picks a theory, the endorsed one is open.
 var picked: School? = none
@@ -52,6 +53,7 @@ view Treatise(school: School) {
       </p>
       <Choices school={school}/>
     </header>
+    <Diagram key={school.name} school={school}/>
     <div class="ideas">
       <ol>
         for at, idea in @theory.ideas() key at {
