@@ -36,6 +36,18 @@ button:not(.primary, .danger, .ghost, .plain, [role=tab], th *, :disabled):hover
 .kicker { color: var(--bad); font-size: .75rem; font-weight: 700; letter-spacing: .1em; text-transform: uppercase }
 .kicker + h2 { margin-bottom: .15rem; font-size: 1.65rem; line-height: 1.15 }
 
+.desk [role=tablist] { margin: 0 }
+.desk [role=tabpanel] { margin: 0; padding: .2rem 0 0 }
+.desk [role=tabpanel] [role=tabpanel] { padding-top: .7rem }
+
+/* The two tables: the ledger, and the scholars' doubts. */
+.register { margin-inline: 0; padding-inline: 0; border: 1px solid var(--rule); --row-background: var(--plate); --border: var(--rule) }
+.register :is(th, td) { padding: .35rem .55rem; white-space: normal }
+.register .entry { display: block; line-height: 1.2 }
+.register small { display: block; color: var(--faint-ink); font-size: .78rem; font-weight: 400 }
+.register td:has(.verdict-conflict) { background: #f6d5cc }
+.register td:has(.verdict-excused) { background: var(--patched-wash) }
+
 .school-roof { --school: #47627a }
 .school-crack { --school: #6c4ab0 }
 .school-worm { --school: #b8432c }

@@ -1,6 +1,6 @@
 import ./views/bulletin { Bulletin }
 import ./views/masthead { Masthead }
-import ./views/theories { Theories }
+import ./views/papers { Papers }
 import ./views/world { World }
 
 view Page() {
@@ -9,7 +9,7 @@ view Page() {
     <div class="desk">
       <Masthead/>
       <Bulletin/>
-      <Theories/>
+      <Papers/>
     </div>
   </main>
 }

@@ -1,0 +1,32 @@
+// The papers on the player's desk, one at a time.
+import widgets/tabs
+import ./ledger { Ledger }
+import ./theories { Theories }
+import ./trials { Trials }
+
+table Paper | title: Str {
+  theories  | "Theories"
+  trials    | "Tests"
+  ledger    | "Ledger"
+}
+
+pub view Papers() {
+  var open = Paper.theories
+
+  <tabs.Tabs
+    id="papers"
+    aria-label="Papers"
+    items={Paper.all}
+    selected={@open}
+    on.select={@open = value}
+  >
+    view label(paper) { {paper.title} }
+  </tabs.Tabs>
+  <tabs.Panel id="papers" class="papers">
+    match @open {
+      :theories => <Theories/>
+      :trials => <Trials/>
+      :ledger => <Ledger/>
+    }
+  </tabs.Panel>
+}

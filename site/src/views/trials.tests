@@ -1,0 +1,36 @@
+import test_tabs { css }
+import ../helpers { open_game }
+
+with test_tabs
+
+test "a test shows what each theory expects, takes its price, and shows who was right" {
+  tab = open_game()
+  tab.click("Tests")
+  expect tab.texts(css(".trial-bait li")) == [
+    "The Solid Roof: it ignores bait",
+    "The Great Crack: it ignores bait",
+    "The Worm: it goes for bait",
+  ]
+  tab.click("Pay 3 pearls: Hang a fine eel from the Roof")
+  expect tab.texts(css(".purse")) == ["0 pearls"]
+  expect tab.texts(css(".outcome")) == ["Result: it ignores bait"]
+  expect tab.texts(css(".trial-bait li")) == [
+    "The Solid Roof: it ignores bait ✓",
+    "The Great Crack: it ignores bait ✓",
+    "The Worm: it goes for bait ✗",
+  ]
+  expect tab.count(css(".trial-bait button")) == 0
+}
+
+test "a test can't be bought without the pearls, or after the season's decision" {
+  tab = open_game([:endorse(:crack)])
+  tab.click("Tests")
+  expect tab.texts(css(".trial button:enabled"))
+    == ["Pay 3 pearls", "Pay 3 pearls", "Pay 3 pearls", "Pay 4 pearls"]
+  expect tab.texts(css(".trial button:disabled")) == ["Needs 5 pearls", "Needs 5 pearls"]
+
+  tab.click("Theories")
+  tab.click("Stand by the Great Crack")
+  tab.click("Tests")
+  expect tab.count(css(".trial button:disabled")) == 6
+}
