@@ -1,5 +1,6 @@
 // The papers on the player's desk, one at a time.
 import widgets/tabs
+import ./faculty { Faculty }
 import ./ledger { Ledger }
 import ./theories { Theories }
 import ./trials { Trials }
@@ -8,6 +9,7 @@ table Paper | title: Str {
   theories  | "Theories"
   trials    | "Tests"
   ledger    | "Ledger"
+  faculty   | "Scholars"
 }
 
 pub view Papers() {
@@ -27,6 +29,7 @@ pub view Papers() {
       :theories => <Theories/>
       :trials => <Trials/>
       :ledger => <Ledger/>
+      :faculty => <Faculty/>
     }
   </tabs.Panel>
 }

@@ -4,6 +4,8 @@
 
 .cover { position: relative; display: grid; align-content: start; gap: .1rem; height: 100%; padding: .45rem .3rem .4rem; border: 1px solid var(--rule); border-top: 4px solid var(--school); border-radius: 4px; color: var(--ink); font-size: .85rem; font-weight: 400; line-height: 1.25; text-align: center }
 .cover strong { color: var(--school); font-size: 1rem }
+.followers { display: flex; align-items: center; justify-content: center; height: 1.8rem; color: var(--faint-ink); font-style: italic; --portrait: 1.8rem }
+.followers > :global(svg) { flex: 0 1 auto; min-width: 0 }
 .cover:hover { background: var(--plate) }
 :global([aria-selected=true]) > .cover { border-color: var(--school); background: var(--plate); box-shadow: 0 0 0 1px var(--school), 0 3px 8px #0002 }
 .seal { position: absolute; top: -.7rem; left: 50%; translate: -50%; padding: 0 .5rem; border-radius: 1rem; background: var(--school); color: #fff; font-size: .68rem; letter-spacing: .08em; line-height: 1.45; text-transform: uppercase }

@@ -7,6 +7,7 @@ import ../words/names { excuse_text, forecast_text, listed, name_of, verdict_tex
 import ./consequences { Consequences }
 import ./excuses { ExcusePicker }
 import ./figures { Diagram }
+import ./portrait { Portrait }
 
 // Until the player picks a theory, the endorsed one is open.
 var picked: School? = none
@@ -30,11 +31,17 @@ pub view Theories() {
 
 view Cover(school: School) {
   live verdict = @academy.theory(school).verdict(state.game.news())
+  live followers = @academy.followers(school)
 
   <span class="cover school-{school.name}">
     <strong>{school.title}</strong>
-    <span class="followers">
-      {@academy.followers(school).size.with_noun("scholar", "scholars")}
+    <span
+      class="followers"
+      role="img"
+      aria-label={@followers.size.with_noun("scholar", "scholars")}
+    >
+      for scholar in @followers { <Portrait scholar={scholar}/> }
+      if @followers.is_empty() { "no scholars" }
     </span>
     <span class="verdict verdict-{@verdict.name}">"News: {verdict_text(@verdict)}"</span>
     if school == @academy.endorsed { <span class="seal">"Endorsed"</span> }
