@@ -4,12 +4,13 @@ import ../rules/game { foresight_prize, stipend }
 import ../state
 import ../words/names { name_of }
 import ../words/reports { report_of }
+import ./gazette { Gazette }
 
 pub view Bulletin() {
   <section id="bulletin" class="bulletin" aria-label="Bulletin" tabindex="-1">
     match state.game.stage {
       :deciding => <Observation/>
-      :adjourned(_) => <Gazette/>
+      :adjourned(minutes) => <Gazette minutes={minutes}/>
       :over => <h2>"The probe has come through"</h2>
     }
   </section>
@@ -33,10 +34,4 @@ view Observation() {
     }
     <strong>"Choose one: endorse a theory, attach an excuse, or pay for a test."</strong>
   </p>
-}
-
-view Gazette() {
-  <button class="primary" on.click={state.go_on()}>
-    if state.game.season == last_season { "Wait for the Day" } else { "Next season" }
-  </button>
 }

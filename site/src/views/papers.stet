@@ -2,6 +2,7 @@
 import widgets/tabs
 import ./faculty { Faculty }
 import ./ledger { Ledger }
+import ./press { Press }
 import ./theories { Theories }
 import ./trials { Trials }
 
@@ -10,6 +11,7 @@ table Paper | title: Str {
   trials    | "Tests"
   ledger    | "Ledger"
   faculty   | "Scholars"
+  press     | "Pamphlets"
 }
 
 pub view Papers() {
@@ -30,6 +32,7 @@ pub view Papers() {
       :trials => <Trials/>
       :ledger => <Ledger/>
       :faculty => <Faculty/>
+      :press => <Press/>
     }
   </tabs.Panel>
 }

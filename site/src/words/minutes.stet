@@ -1,0 +1,68 @@
+// How the gazette puts a decision, a defection and the builders' work.
+import ../rules/academy { Academy, Defection }
+import ../rules/forecast { Arrival }
+import ../rules/game { Decision, Game, Work }
+import ./names { excuse_text, listed, name_of }
+import ./reports { Report, report_of }
+
+pub fn lead_story(decision: Decision, game: Game) -> Report {
+  match decision {
+    :endorse(school) => Report {
+      headline: "The Academy backs {name_of(school)}",
+      story: signatures_text(game),
+    }
+    :patch(school, excuse) => Report {
+      headline: excuse_text(school, excuse),
+      story: "The diagrams are being redrawn. The theory now predicts: {listed(excuse.implies)}.",
+    }
+    :run(trial) => report_of(game.result_of(trial) else panic("a test has its result at once"))
+  }
+}
+
+fn signatures_text(game: Game) -> Text {
+  signed = game.academy.press.count(
+    pamphlet => pamphlet.season == game.season and pamphlet.genre == :signature
+  )
+  if signed == 0 {
+    return "No scholar could be found to sign the endorsement, but the seal looks very well."
+  }
+
+  "The endorsement is signed by {signed.with_noun("scholar", "scholars")}, who will find it that much harder to leave."
+}
+
+// Names whichever of the three weights did most to move the scholar.
+pub fn reason_for(defection: Defection) -> Text {
+  (before, after) = (defection.old_doubt, defection.new_doubt)
+  gains = [
+    (before.facts - after.facts, "fewer unexplained facts"),
+    (before.patches - after.patches, "fewer patches"),
+    (before.words - after.words, "fewer words to eat"),
+  ]
+
+  (_, cause) = gains.max_by(gain => gain.0) else panic("there are three gains")
+  "Doubt falls from {before.total()} to {after.total()}: {cause}."
+}
+
+table building_for(arrival: Arrival) -> Str {
+  :nothing  => "ordinary housing"
+  :collapse => "public umbrellas"
+  :beast    => "harpoon towers"
+  :god      => "temples"
+  :visitor  => "guest houses"
+}
+
+pub fn works_text(works: [Work], academy: Academy) -> Text {
+  if works.is_empty() {
+    return "The builders have nothing to do, since every ward is ready."
+  }
+
+  var sentences = List<Text>()
+  for school in Set.of(works.map(work => work.school)) {
+    wards = works.count(work => work.school == school).with_noun("ward builds", "wards build")
+    sentences.push(
+      "Heeding {name_of(school)}, {wards} {building_for(academy.forecast(school).arrival)}."
+    )
+  }
+
+  sentences.join(" ")
+}
