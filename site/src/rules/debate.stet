@@ -23,12 +23,20 @@ fn defend(edit academy: Academy, season: Int) {
   var schools = School.all.filter(school => school != academy.endorsed)
   schools.sort_by(school => -academy.standing(school).conflicts)
   for school in schools {
+    if has_just_patched(academy, school, season) { continue }
     author = academy.followers(school).first() else continue
     excuse = best_excuse(academy, author, school) else continue
     academy.attach(Patch { school, excuse, season, author })
     academy.publish(author, :defense, school, season)
     return
   }
+}
+
+// A school needs a season to recover, which gives the others a turn.
+fn has_just_patched(academy: Academy, school: School, season: Int) -> Bool {
+  academy.patches.any(
+    patch => patch.school == school and patch.season + 1 == season and patch.author is not none
+  )
 }
 
 fn best_excuse(academy: Academy, scholar: Scholar, school: School) -> Excuse? {

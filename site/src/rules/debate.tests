@@ -46,6 +46,13 @@ test "a school patches itself once it has lost the seal, and not before" {
   expect academy.patches == [Patch { school: :roof, excuse: :throat, season: 2, author: :nautilus }]
 }
 
+test "no school patches itself two seasons running" {
+  var academy = knowing([:hum, :closer, :narrow, :metal])
+  academy.endorse(:upstairs, 1)
+  for season in 1..=3 { _ = hold(edit academy, season) }
+  expect academy.patches.filter(patch => patch.school == :roof).map(patch => patch.season) == [1, 3]
+}
+
 test "the season's insult goes to the largest rival" {
   var academy = knowing([:hum])
   _ = hold(edit academy, 2)

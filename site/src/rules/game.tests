@@ -41,7 +41,8 @@ test "an endorsement rebuilds two wards, and then the largest school and the Aca
   expect game.city.wards.count(ward => ward.arrival == :beast) == 2
   game.decide(:run(:bait))
   :adjourned(minutes) = game.stage else panic("the season should be over")
-  expect minutes.works == [Work { ward: 5, school: :roof }, Work { ward: 9, school: :worm }]
+  expect game.academy.followers(:crack).size == 4
+  expect minutes.works == [Work { ward: 9, school: :crack }, Work { ward: 6, school: :worm }]
 }
 
 test "the drill goes the same way whatever is decided" (
