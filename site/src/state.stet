@@ -24,6 +24,7 @@ pub fn go_on() {
 pub fn start_over() {
   seed = new_seed()
   @slot.change(save => save.start_over(seed))
+  show_bulletin()
 }
 
 // Each step is answered in the bulletin, which may have been scrolled out of sight.

@@ -1,8 +1,10 @@
 // The picture of the world, which shows the player what nobody in it can see.
 import browser
 import ../rules/city { Ward, ward_count }
+import ../rules/ending { Ending, outcome }
 import ../rules/forecast { Forecast }
 import ../rules/game { Game }
+import ./arrival { draw_arrival, probe_drop, station_of }
 import ./moon
 import ./paint { Frame, Pen, Point, approach, at, begin_frame, mix, scatter }
 import ./stage { Stage }
@@ -15,12 +17,25 @@ const citizens_a_ward = 3
 data Building { forecast: Forecast = Forecast {}, growth: F64 = 1.0 }
 
 // The picture lags behind the game, so that each change can be watched.
-pub type Scene { meters: F64 = 0.0, buildings: [Building; ward_count] = [Building {}; ward_count] }
+pub type Scene {
+  meters: F64 = 0.0,
+  buildings: [Building; ward_count] = [Building {}; ward_count],
+  ending: Ending? = none,
+  // How far the Day has got, from 0 to 1.
+  emergence: F64 = 0.0,
+}
 
 pub fn Scene.new() -> Scene { Scene {} }
 
 pub fn Scene.follow(edit self, game: Game, seconds: F64) {
   @meters = approach(@meters, F64(game.depth()), seconds)
+  if game.stage is :over {
+    if @ending is none { @ending = outcome(game) }
+    @emergence = approach(@emergence, 1.0, seconds / 3.0)
+  } else {
+    (@ending, @emergence) = (none, 0.0)
+  }
+
   for ward, forecast in game.city.wards {
     edit building = @buildings[ward]
     if building.forecast != forecast { building = Building { forecast, growth: 0.0 } }
@@ -31,19 +46,20 @@ pub fn Scene.follow(edit self, game: Game, seconds: F64) {
 pub fn Scene.draw(self, pen: Pen, game: Game, time: F64) {
   stage = Stage.of(begin_frame(pen, Frame { width: 600.0, height: 640.0 }))
   site = game.drill.site
-  probe = Point { x: stage.middle_of(site), y: stage.level_of(@meters) }
+  probe = Point { x: stage.middle_of(site), y: stage.level_of(@meters) + probe_drop * @emergence }
   moon.draw_sky(pen, stage, site, time)
   moon.draw_sea(pen, stage, time)
   town.draw_seabed(pen, stage, time)
   @draw_beams(pen, stage)
   moon.draw_ice(pen, stage)
-  if game.season != game.drill.stall { moon.draw_hum(pen, probe, time) }
+  if game.is_humming() { moon.draw_hum(pen, probe, time) }
   for row in 0..2 {
     for ward in row..ward_count by 2 { @draw_building(pen, stage, ward, time) }
   }
 
   @draw_citizens(pen, stage, time)
   moon.draw_drill(pen, stage, probe, game.depth())
+  if @ending is some(ending) { draw_arrival(pen, stage, probe, ending, @emergence, time) }
 }
 
 fn Scene.draw_beams(self, pen: Pen, stage: Stage) {
@@ -67,13 +83,19 @@ fn Scene.draw_building(self, pen: Pen, stage: Stage, ward: Ward, time: F64) {
 fn Scene.draw_citizens(self, pen: Pen, stage: Stage, time: F64) {
   for citizen in 0..ward_count * citizens_a_ward {
     ward = citizen / citizens_a_ward
+    (home, forecast) = (stage.plot_of(ward), @buildings[ward].forecast)
     own_time = time + 20.0 * scatter(citizen, 30)
-    place = Point {
-      x: stage.plot_of(ward).x + 30.0 * (own_time * 0.25).sin(),
-      y: mix(stage.seabed - 30.0, stage.roof + 70.0, scatter(citizen, 31).pow(2.0))
-        + 8.0 * own_time.sin(),
+    stroll = Point {
+      x: home.x + 30.0 * (own_time * 0.25).sin(),
+      y: mix(stage.seabed - 30.0, stage.roof + 70.0, scatter(citizen, 31).pow(2.0)),
     }
 
-    town.draw_citizen(pen, place, @buildings[ward].forecast, own_time)
+    station = station_of(stage, citizen, forecast, home) else stroll
+    place = Point {
+      x: mix(stroll.x, station.x, @emergence),
+      y: mix(stroll.y, station.y, @emergence) + 6.0 * own_time.sin(),
+    }
+
+    town.draw_citizen(pen, place, forecast, own_time)
   }
 }

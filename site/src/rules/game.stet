@@ -57,6 +57,8 @@ pub fn Game.depth(self) -> Int {
   if @stage is :over { ice_meters } else { @drill.depth(@season) }
 }
 
+pub fn Game.is_humming(self) -> Bool { @stage is not :over and @season != @drill.stall }
+
 pub fn Game.result_of(self, trial: Trial) -> Finding? {
   @academy.findings().first_where(finding => finding.question == trial.question)
 }

@@ -4,6 +4,7 @@ import ../rules/game { foresight_prize, stipend }
 import ../state
 import ../words/names { name_of }
 import ../words/reports { report_of }
+import ./finale { Finale }
 import ./gazette { Gazette }
 
 pub view Bulletin() {
@@ -11,7 +12,7 @@ pub view Bulletin() {
     match state.game.stage {
       :deciding => <Observation/>
       :adjourned(minutes) => <Gazette minutes={minutes}/>
-      :over => <h2>"The probe has come through"</h2>
+      :over => <Finale/>
     }
   </section>
 }

@@ -2,7 +2,7 @@
 .schools :global([role=tab]) { display: block; height: auto; margin: 0; padding: 0; border: 0; box-shadow: none; white-space: normal }
 .schools :global([role=tab])::after { content: none }
 
-.cover { position: relative; display: grid; align-content: start; gap: .1rem; height: 100%; padding: .45rem .3rem .4rem; border: 1px solid var(--rule); border-top: 4px solid var(--school); border-radius: 4px; color: var(--ink); font-size: .85rem; font-weight: 400; line-height: 1.25; text-align: center }
+.cover { position: relative; display: grid; grid-template-columns: minmax(0, 1fr); align-content: start; gap: .1rem; height: 100%; padding: .45rem .3rem .4rem; border: 1px solid var(--rule); border-top: 4px solid var(--school); border-radius: 4px; color: var(--ink); font-size: .85rem; font-weight: 400; line-height: 1.25; text-align: center }
 .cover strong { color: var(--school); font-size: 1rem }
 .followers { display: flex; align-items: center; justify-content: center; height: 1.8rem; color: var(--faint-ink); font-style: italic; --portrait: 1.8rem }
 .followers > :global(svg) { flex: 0 1 auto; min-width: 0 }

@@ -1,0 +1,50 @@
+// The Day: what happened, why, and which endings are still to be found.
+import ../rules/ending { Consensus, Ending, outcome, voices }
+import ../rules/findings { Question }
+import ../state
+import ../words/endings { epilogue_of }
+
+pub view Finale() {
+  live drill = state.game.drill
+  live ending = outcome(state.game)
+  live epilogue = epilogue_of(@ending, @drill.site)
+  live consensus = Consensus.of(voices(state.game))
+
+  <p class="kicker">"The probe comes through"</p>
+  <h2>{@ending.title}</h2>
+  <p class="story">{@epilogue.story}</p>
+  <p class="log"><b>"Mission log: "</b> {@epilogue.log}</p>
+  <dl>
+    <Comparison question={:arrival} expected={@consensus.arrival?.text} truth="a visitor"/>
+    <Comparison question={:place} expected={@consensus.place?.text} truth={@drill.site.text}/>
+    <Comparison
+      question={:greeting}
+      expected={@consensus.greeting?.name}
+      truth={@drill.listens_for.name}
+    />
+  </dl>
+  <footer>
+    <div>
+      <h3>"Endings found: {state.endings.size} of {Ending.all.size}"</h3>
+      <ul class="endings">
+        for other in Ending.all {
+          if state.endings.has(other) { <li class="found">{other.title}</li> } else { <li>"?"</li> }
+        }
+      </ul>
+    </div>
+    <button class="primary" on.click={state.start_over()}>"Play again"</button>
+  </footer>
+}
+
+view Comparison(question: Question, expected: Str?, truth: Str) {
+  <div>
+    <dt>{question.text}</dt>
+    match expected {
+      some(answer) if answer == truth => <dd class="verdict-fits">"✓ Most expected {answer}."</dd>
+      some(answer) => <dd class="verdict-conflict">
+        "✗ Most expected {answer}, but it was {truth}."
+      </dd>
+      none => <dd class="verdict-conflict">"✗ Nothing was agreed. It was {truth}."</dd>
+    }
+  </div>
+}

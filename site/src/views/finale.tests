@@ -1,0 +1,37 @@
+import test_tabs { css }
+import ../helpers { open_game }
+import ../rules/fixtures { road_to_hello }
+
+with test_tabs
+
+test "a city that is right about everything says hello" {
+  tab = open_game(road_to_hello)
+  expect tab.texts(css(".season")) == ["The Day"]
+  expect tab.texts(css(".bulletin h2")) == ["Hello"]
+  expect tab.has_text(css(".story"), "The ice opens above the Docks")
+  expect tab.texts(css(".bulletin dd"))
+    == ["✓ Most expected a visitor.", "✓ Most expected the Docks.", "✓ Most expected drums."]
+  expect tab.is_disabled("Stand by the Upstairs")
+}
+
+test "the ending says what was expected and what was true, and is remembered in the next game" {
+  tab = open_game(List.filled(9, :endorse(:worm)))
+  tab.click("Stand by the Worm")
+  tab.click("Wait for the Day")
+  expect tab.texts(css(".bulletin h2")) == ["The Rear Guard"]
+  expect tab.texts(css(".bulletin dd")) == [
+    "✗ Most expected a beast, but it was a visitor.",
+    "✗ Most expected the Farms, but it was the Docks.",
+    "✗ Nothing was agreed. It was drums.",
+  ]
+  expect tab.is_visible("Endings found: 1 of 13")
+
+  tab.click("Play again")
+  expect tab.texts(css(".masthead p")) == ["Season 1 of 10", "3 pearls"]
+  for season in 1..=10 {
+    tab.click("Stand by the Solid Roof")
+    tab.click(if season == 10 { "Wait for the Day" } else { "Next season" })
+  }
+
+  expect tab.texts(css(".endings .found")) == ["The Rear Guard", "Any Other Business"]
+}
