@@ -1,3 +1,6 @@
+import widgets/dialog
+import widgets/tooltips
+import ./state
 import ./views/bulletin { Bulletin }
 import ./views/masthead { Masthead }
 import ./views/papers { Papers }
@@ -9,7 +12,9 @@ view Page() {
     <div class="desk">
       <Masthead/>
       <Bulletin/>
-      <Papers/>
+      <Papers key={state.seed}/>
     </div>
+    <dialog.ConfirmDialog/>
+    <tooltips.Tooltips/>
   </main>
 }

@@ -7,6 +7,7 @@ var first_save = Save { seed: new_seed() }
 live slot = storage.slot("ceiling", @first_save)
 
 pub live game = @slot.value.game()
+pub live seed = @slot.value.seed
 pub live endings = @slot.value.endings
 
 fn new_seed() -> u32 { u32.wrap(Random.below(1_000_000_000)) }
@@ -22,8 +23,8 @@ pub fn go_on() {
 }
 
 pub fn start_over() {
-  seed = new_seed()
-  @slot.change(save => save.start_over(seed))
+  next_seed = new_seed()
+  @slot.change(save => save.start_over(next_seed))
   show_bulletin()
 }
 

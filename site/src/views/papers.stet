@@ -1,5 +1,6 @@
 // The papers on the player's desk, one at a time.
 import widgets/tabs
+import ../rules/theory { School }
 import ./faculty { Faculty }
 import ./ledger { Ledger }
 import ./press { Press }
@@ -16,6 +17,7 @@ table Paper | title: Str {
 
 pub view Papers() {
   var open = Paper.theories
+  var picked: School? = none
 
   <tabs.Tabs
     id="papers"
@@ -28,7 +30,7 @@ pub view Papers() {
   </tabs.Tabs>
   <tabs.Panel id="papers" class="papers">
     match @open {
-      :theories => <Theories/>
+      :theories => <Theories picked={edit @picked}/>
       :trials => <Trials/>
       :ledger => <Ledger/>
       :faculty => <Faculty/>

@@ -9,13 +9,12 @@ import ./excuses { ExcusePicker }
 import ./figures { Diagram }
 import ./portrait { Portrait }
 
-// Until the player picks a theory, the endorsed one is open.
-var picked: School? = none
-
 live academy = state.game.academy
-live open_school = @picked else @academy.endorsed
 
-pub view Theories() {
+// Until the player picks a theory, the endorsed one is open.
+pub view Theories(edit picked: School?) {
+  live open_school = @picked else @academy.endorsed
+
   <tabs.Tabs
     id="schools"
     class="schools"
@@ -88,6 +87,13 @@ view Choices(school: School) {
   var is_picking = false
   live is_closed = state.game.stage is not :deciding
   live has_excuses = not @academy.theory(school).excuses(@academy.findings()).is_empty()
+
+  // Another tab may make the season's decision while the excuses are open.
+  task close_picker {
+    run while @is_closed
+
+    @is_picking = false
+  }
 
   <div class="row choices">
     <button disabled={@is_closed or not @has_excuses} on.click={@is_picking = true}>
