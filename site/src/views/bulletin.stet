@@ -31,7 +31,7 @@ view Observation() {
     } else if @game.season > 1 {
       "The city pays only {stipend} pearl, since {@endorsed} did not foresee this. "
     } else {
-      "You can see the drill. They can't, and you have {last_season} seasons to get them ready. "
+      "You lead the Academy. In {last_season} seasons the drill comes through, and the ending depends on what everyone expects. "
     }
     <strong>"Choose one: endorse a theory, attach an excuse, or pay for a test."</strong>
   </p>

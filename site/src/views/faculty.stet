@@ -25,7 +25,7 @@ pub view Faculty() {
     <b>"Doubt = unexplained facts + patches + own words to eat,"</b>
     " each times how much they mind it. A conflict counts as two facts."
   </p>
-  <data_table.Table table={@table} label="Doubts" class="register">
+  <data_table.Table table={@table} label="Doubts" class="register pin-first" cards={false}>
     view cell(chair, field) {
       if School.from_name(field) is some(school) {
         <Reckoning scholar={chair.scholar} school={school}/>

@@ -31,8 +31,9 @@ pub view Diagram(school: School) {
       on.mount={await animate(element)}
     ></canvas>
     <figcaption>
-      "The universe, with {@standing.patches.with_noun("patch", "patches")}. "
-      "Conflicts: {@standing.conflicts} open, {@excused} excused."
+      <span>"The universe, with {@standing.patches.with_noun("patch", "patches")}."</span>
+      " "
+      <span>"Conflicts: {@standing.conflicts} open, {@excused} excused."</span>
     </figcaption>
   </figure>
 }

@@ -8,22 +8,43 @@ pub view Help(on.close) {
     <h2>"How to play"</h2>
     <p>
       "You lead the Academy. In {last_season} seasons the drill comes through, whatever anyone thinks. "
-      "The ending depends on whether most of the city expects the right " <b>"thing"</b> ", in the right " <b>"place"</b> ", and knows how to " <b>"hail"</b> " it."
+      "The ending depends on whether most of the city expects the right "
+      <b>"thing"</b>
+      ", in the right "
+      <b>"place"</b>
+      ", and knows how to "
+      <b>"hail"</b>
+      " it."
     </p>
     <h3>"Each season, choose one"</h3>
     <ul>
-      <li><b>"Endorse a theory,"</b> " or stand by yours. Its scholars sign their names to it, and an extra ward prepares for it. Nobody else may patch it until you abandon it for another."</li>
-      <li><b>"Attach an excuse"</b> " to any theory that can't explain a fact. It overrules older predictions and adds its own, which may change what the theory expects of the Day."</li>
-      <li><b>"Pay for a test,"</b> " which adds a fact for every theory to explain. You get {stipend} pearl a season, and {foresight_prize} more if your theory foresaw the news."</li>
+      <li>
+        <b>"Endorse a theory,"</b>
+        " or stand by yours. Its scholars sign their names to it, and an extra ward prepares for it. Nobody else may patch it until you abandon it for another."
+      </li>
+      <li>
+        <b>"Attach an excuse"</b>
+        " to any theory that can't explain a fact. It overrules older predictions and adds its own, which may change what the theory expects of the Day."
+      </li>
+      <li>
+        <b>"Pay for a test,"</b>
+        " which adds a fact for every theory to explain. You get {stipend} pearl a season, and {foresight_prize} more if your theory foresaw the news."
+      </li>
     </ul>
     <h3>"Then everyone reacts"</h3>
     <ul>
-      <li>"A troubled rival may patch itself. Each scholar weighs unexplained facts, patches and their own published words, and joins the theory that they doubt least."</li>
-      <li>"One ward rebuilds for the theory with the most scholars, and one for yours. A ward keeps what it expected when it was built, so news takes seasons to spread."</li>
+      <li>
+        "A troubled rival may patch itself. Each scholar weighs unexplained facts, patches and their own published words, and joins the theory that they doubt least."
+      </li>
+      <li>
+        "One ward rebuilds for the theory with the most scholars, and one for yours. A ward keeps what it expected when it was built, so news takes seasons to spread."
+      </li>
     </ul>
     <details>
       <summary>"A hint"</summary>
-      <p>"No theory begins with the whole truth. The two dearest tests find the place and the signal, but the city only learns them once your theory has an excuse for each result. Leave it time to rebuild."</p>
+      <p>
+        "No theory begins with the whole truth. The two dearest tests find the place and the signal, but the city only learns them once your theory has an excuse for each result. Leave it time to rebuild."
+      </p>
     </details>
     <footer><button class="primary" on.click={on.close()}>"To the Academy"</button></footer>
   </dialog.Dialog>

@@ -22,7 +22,7 @@ pub view Ledger() {
     + School.all.map(school => data_table.column(school.name, school.title, has_data: false))
   live table = data_table.table(@entries, entry => entry.finding.name, @columns)
 
-  <data_table.Table table={@table} label="Ledger" class="register">
+  <data_table.Table table={@table} label="Ledger" class="register pin-first" cards={false}>
     view cell(entry, field) {
       if School.from_name(field) is some(school) {
         <Judgment school={school} fact={entry.finding}/>

@@ -8,13 +8,14 @@ import ./help { Help }
 action ask_to_start_over() {
   skip if running
 
-  is_sure = state.game.stage is :over or await dialog.confirm(
-    "Abandon this game?",
-    detail: "You will begin again with a different drill. The endings that you have found are kept.",
-    accept: "Start again",
-    decline: "Keep playing",
-    is_destructive: true,
-  )
+  is_sure = state.game.stage is :over
+    or await dialog.confirm(
+      "Abandon this game?",
+      detail: "You will begin again with a different drill. The endings that you have found are kept.",
+      accept: "Start again",
+      decline: "Keep playing",
+      is_destructive: true,
+    )
 
   if is_sure { state.start_over() }
 }
@@ -25,12 +26,21 @@ pub view Masthead() {
   <header class="masthead">
     <h1>"The Noise in the Ceiling"</h1>
     <p class="season">
-      if state.game.stage is :over { "The Day" } else { "Season {state.game.season} of {last_season}" }
+      if state.game.stage is :over {
+        "The Day"
+      } else {
+        "Season {state.game.season} of {last_season}"
+      }
     </p>
     <p class="purse">{state.game.pearls.with_noun("pearl", "pearls")}</p>
     <div class="tools">
       <button class="small" on.click={@is_helping = true}>"How to play"</button>
-      <button class="ghost icon small" aria-label="New game" data-tip="New game" on.click={ask_to_start_over()}>
+      <button
+        class="ghost icon small"
+        aria-label="New game"
+        data-tip="New game"
+        on.click={ask_to_start_over()}
+      >
         <Icon name={icons.rotate_ccw}/>
       </button>
     </div>

@@ -3,7 +3,7 @@
 .schools :global([role=tab])::after { content: none }
 
 .cover { position: relative; display: grid; grid-template-columns: minmax(0, 1fr); align-content: start; gap: .1rem; height: 100%; padding: .45rem .3rem .4rem; border: 1px solid var(--rule); border-top: 4px solid var(--school); border-radius: 4px; color: var(--ink); font-size: .85rem; font-weight: 400; line-height: 1.25; text-align: center }
-.cover strong { color: var(--school); font-size: 1rem }
+.cover strong { color: var(--school); font-size: clamp(.88rem, 1.25vw, 1rem) }
 .followers { display: flex; align-items: center; justify-content: center; height: 1.8rem; color: var(--faint-ink); font-style: italic; --portrait: 1.8rem }
 .followers > :global(svg) { flex: 0 1 auto; min-width: 0 }
 .cover:hover { background: var(--plate) }
@@ -15,6 +15,7 @@
 .forecast { flex: 1 1 14rem; line-height: 1.25 }
 .forecast strong { color: var(--school) }
 
+h3 { margin-bottom: .35rem; color: var(--faint-ink); font-size: .75rem; letter-spacing: .1em; text-transform: uppercase }
 ol { display: grid; gap: .5rem; margin: 0; padding: 0; list-style: none; counter-reset: patch }
 li { margin: 0 }
 .statement { line-height: 1.3 }

@@ -61,6 +61,7 @@ view Treatise(school: School) {
     </header>
     <Diagram key={school.name} school={school}/>
     <div class="ideas">
+      <h3>"Claims and predictions"</h3>
       <ol>
         for at, idea in @theory.ideas() key at {
           <li>
