@@ -62,3 +62,11 @@ test "the drill goes the same way whatever is decided" (
   expect game.academy.facts.filter(fact => not fact.is_from_test).map(fact => fact.finding.question)
     == drill.news
 }
+
+test "the hum stops for the stall, and for good on the Day" {
+  humming = List.filled_by(
+    11,
+    seasons => played(List.filled(seasons, Decision.endorse(:roof))).is_humming(),
+  )
+  expect humming == [true, true, true, true, true, false, true, true, true, true, false]
+}

@@ -4,6 +4,7 @@ import widgets/dialog
 import ../rules/drill { last_season }
 import ../state
 import ./help { Help }
+import ./hum { HumSwitch }
 
 action ask_to_start_over() {
   skip if running
@@ -35,6 +36,7 @@ pub view Masthead() {
     <p class="purse">{state.game.pearls.with_noun("pearl", "pearls")}</p>
     <div class="tools">
       <button class="small" on.click={@is_helping = true}>"How to play"</button>
+      <HumSwitch/>
       <button
         class="ghost icon small"
         aria-label="New game"
