@@ -26,6 +26,7 @@ pub type Academy {
   sides: [School; 7] = [School.roof; 7],
 }
   claim every method { @remembers(old self) }
+  claim every method except [reconsider] { @sides == old @sides }
 
 pub fn Academy.new() -> Academy { Academy {} }
 
@@ -43,10 +44,32 @@ spec fn begins_with<T: Equal>(whole: [T], start: [T]) -> Bool {
 pub fn Academy.findings(self) -> List<Finding> { @facts.map(fact => fact.finding) }
 
 pub fn Academy.theory(self, school: School) -> Theory {
+  claim result.school == school
+  claim every patch in @patches {
+    if patch.school == school { result.patches.has(patch.excuse) }
+  }
+
+  claim every excuse in result.patches {
+    any patch in @patches { patch.school == school and patch.excuse == excuse }
+  }
+
   Theory {
     school,
     patches: @patches.filter(patch => patch.school == school).map(patch => patch.excuse),
   }
+}
+
+// Once a fact has conflicted with a theory, it's marked against that theory for the rest of the
+// game.
+pub proof fn conflicts_are_for_good(past: Academy, now: Academy, school: School, fact: Finding) {
+  require now.remembers(past)
+  claim if past.theory(school).verdict(fact) is :excused | :conflict {
+    now.theory(school).verdict(fact) is :excused | :conflict
+  }
+
+  prove every patch in past.patches { now.patches.has(patch) }
+  prove every excuse in past.theory(school).patches { now.theory(school).patches.has(excuse) }
+  prove every idea in past.theory(school).ideas() { now.theory(school).ideas().has(idea) }
 }
 
 pub fn Academy.standing(self, school: School) -> Standing { @theory(school).standing(@findings()) }

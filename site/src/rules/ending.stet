@@ -15,6 +15,20 @@ pub fn voices(game: Game) -> List<Forecast> {
 pub data Consensus { arrival: Arrival?, place: District?, greeting: Signal? }
 
 pub fn Consensus.of(voices: [Forecast]) -> Consensus {
+  claim every arrival: Arrival {
+    (result.arrival == arrival)
+      == (2 * voices.count(voice => voice.arrival == arrival) > voices.size)
+  }
+
+  claim every place: District {
+    (result.place == place) == (2 * voices.count(voice => voice.place == place) > voices.size)
+  }
+
+  claim every signal: Signal {
+    (result.greeting == signal)
+      == (2 * voices.count(voice => voice.greeting == signal) > voices.size)
+  }
+
   Consensus {
     arrival: majority(voices.map(voice => some(voice.arrival))),
     place: majority(voices.map(voice => voice.place)),

@@ -19,6 +19,11 @@ pub type Verdict = fits | excused | silent | conflict
 
 // The claims come first, and then the patches from oldest to newest.
 pub fn Theory.ideas(self) -> List<Idea> {
+  spec first_patch = @school.tenets.size
+  claim result.size == first_patch + @patches.size
+  claim every at, tenet in @school.tenets { result[at] == :tenet(tenet) }
+  claim every at, excuse in @patches { result[first_patch + at] == :patch(excuse) }
+
   @school.tenets.map(tenet => Idea.tenet(tenet)) + @patches.map(excuse => Idea.patch(excuse))
 }
 
