@@ -45,3 +45,14 @@ test "each ward is drawn as built for what it expects" {
     expect plinth(tab, ward) == if ward is 2 | 5 { coral } else { slate }
   }
 }
+
+test "on the Day, the probe hangs in the sea below its district" {
+  tab = open_game(List.filled(10, :endorse(:worm)))
+  wait(15s)
+  expect tab.name_of(canvas)
+    == "The drill is through 19,000 of 19,000 meters of ice, above the Docks."
+
+  // It comes to rest 74 units below the Roof.
+  box = tab.bounding_box(canvas)
+  expect has_probe_at(tab, 5.0 / 6.0, 0.46 + 74.0 * box.width / 600.0 / box.height)
+}
