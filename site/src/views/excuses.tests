@@ -43,3 +43,16 @@ test "a theory that explains everything can't be patched" {
   tab.click(css(".cover.school-worm"))
   expect tab.is_disabled("Nothing to excuse")
 }
+
+test "excuses for the latest news are offered first" {
+  tab = open_game(List.filled(2, :endorse(:roof)))
+  tab.click("Attach an excuse")
+  expect tab.texts(css(".offer .verdict-fits")) == [
+    "Explains: it comes closer",
+    "Explains: it comes closer",
+    "Explains: a hum; one steady note",
+    "Explains: one steady note",
+    "Explains: one steady note",
+    "Explains: a hum",
+  ]
+}

@@ -1,5 +1,7 @@
 import test_tabs { css }
 import ../helpers { open_game }
+import ../rules/fixtures { played }
+import ../rules/game { Decision }
 
 with test_tabs
 
@@ -18,4 +20,13 @@ test "wards and scholars are counted together, with the largest share first" {
   expect tab.texts(css(".count-place li")) == ["the Farms 3", "Old Town 1", "no idea 15"]
   expect tab.texts(css(".agreed")) == ["nothing 12"]
   expect (tab.count(css(".count-place i")), tab.count(css(".count-place i.for-farms"))) == (19, 3)
+}
+
+test "a signal is counted only for those who have learned it" {
+  decisions: List<Decision> = [:endorse(:singer), :run(:hail), :patch(:singer, :ear)]
+  game = played(decisions)
+  drummers =
+    game.city.wards.count(ward => ward.greeting == :drums) + game.academy.followers(:singer).size
+  expect open_game(decisions).texts(css(".count-greeting li"))
+    == ["drums {drummers}", "no idea {19 - drummers}"]
 }

@@ -38,3 +38,12 @@ test "a theory that fits has no cross" {
   expect color(tab, 70.6, -70.6) != red
   expect tab.name_of(css(".diagram")) == "The universe, according to the Great Crack"
 }
+
+test "being wrong about the pitch earns a cross, and being silent on it doesn't" {
+  tab = open_game([:endorse(:worm)])
+  wait(2s)
+  expect color(tab, 15.6, 98.7) != red
+  tab.click(css(".cover.school-upstairs"))
+  wait(2s)
+  expect color(tab, 15.6, 98.7) == red
+}

@@ -56,3 +56,13 @@ test "on the Day, the probe hangs in the sea below its district" {
   box = tab.bounding_box(canvas)
   expect has_probe_at(tab, 5.0 / 6.0, 0.46 + 74.0 * box.width / 600.0 / box.height)
 }
+
+test "the wards' beams light up the place that they expect, and not the drill's" {
+  tab = open_game(List.filled(6, :endorse(:worm)))
+  wait(5s)
+  box = tab.bounding_box(canvas)
+  reds = [1.0, 3.0, 5.0].map(
+    sixths => tab.color_at(canvas, box.width * sixths / 6.0, box.height * 0.46 + 20.0).r
+  )
+  expect reds[0] > reds[1] + 50 and reds[0] > reds[2] + 50
+}
