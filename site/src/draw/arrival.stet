@@ -1,9 +1,9 @@
 // The Day itself: the probe hangs in the sea, and the city does what it has prepared to do.
 import browser
 import math { tau }
-import ../rules/city { ward_count }
 import ../rules/ending { Ending }
 import ../rules/forecast { Forecast }
+import ../rules/game { Game }
 import ./paint { Pen, Point, at, cycle, disc, faded, fill, glow, line, ring, scatter, stroke }
 import ./stage { Stage }
 
@@ -31,6 +31,7 @@ pub fn draw_arrival(
   pen: Pen,
   stage: Stage,
   probe: Point,
+  game: Game,
   ending: Ending,
   progress: F64,
   time: F64,
@@ -41,7 +42,7 @@ pub fn draw_arrival(
   draw_shards(pen, stage, probe.x, time)
   match ending {
     :hello => draw_conversation(pen, probe, time)
-    :trophy => draw_harpoon_lines(pen, stage, probe)
+    :trophy => draw_harpoon_lines(pen, stage, probe, game)
     :idol => glow(pen, probe.x, probe.y - 18.0, 90.0, "#f0c04c", 0.7)
     :fence => at(pen, probe.x, probe.y, () => draw_fence(pen))
     else => {}
@@ -84,8 +85,10 @@ fn draw_conversation(pen: Pen, probe: Point, time: F64) {
   }
 }
 
-fn draw_harpoon_lines(pen: Pen, stage: Stage, probe: Point) {
-  for ward in 0..ward_count by 2 {
+// Only the towers that were aimed at the right place get a shot.
+fn draw_harpoon_lines(pen: Pen, stage: Stage, probe: Point, game: Game) {
+  for ward, forecast in game.city.wards {
+    if forecast.arrival != :beast or forecast.place != game.drill.site { continue }
     plot = stage.plot_of(ward)
     line(
       pen,

@@ -59,7 +59,9 @@ pub fn Scene.draw(self, pen: Pen, game: Game, time: F64) {
 
   @draw_citizens(pen, stage, time)
   moon.draw_drill(pen, stage, probe, game.depth())
-  if @ending is some(ending) { draw_arrival(pen, stage, probe, ending, @emergence, time) }
+  if @ending is some(ending) {
+    draw_arrival(pen, stage, probe, game, ending, @emergence, time)
+  }
 }
 
 fn Scene.draw_beams(self, pen: Pen, stage: Stage) {
