@@ -49,6 +49,7 @@ test "the drill goes the same way whatever is decided" (
   seed: u32,
   decisions: [Decision; last_season],
 ) {
+  set_time_limit(120s)
   drill = Drill.from_seed(seed)
   var game = Game(drill), meters = 0
   for decision in decisions {

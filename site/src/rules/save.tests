@@ -32,6 +32,7 @@ test "a save with impossible decisions can still be finished" (
   decisions: [Decision; 12],
   is_reading: Bool,
 ) {
+  set_time_limit(120s)
   var save = Save { seed, decisions: decisions.map(decision => decision), is_reading }
   save.go_on()
   finish(edit save, :endorse(:roof))

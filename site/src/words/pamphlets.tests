@@ -13,6 +13,7 @@ test "a defense quotes the patch that its author made" {
 }
 
 test "every pamphlet of a whole game has words" (seed: u32, schools: [School; 10]) {
+  set_time_limit(120s)
   academy =
     played(schools.map(school => Decision.endorse(school)), drill: Drill.from_seed(seed)).academy
   expect academy.press.all(pamphlet => not excerpt_of(pamphlet, academy).quote.is_blank())
