@@ -1,4 +1,4 @@
-import test_tabs { css }
+import test_tabs { BrowserTab, css }
 import ../helpers { open_game }
 
 with test_tabs
@@ -42,4 +42,70 @@ test "those who sign an endorsement are counted, and it's kept with their pamphl
   expect tab.count(css(".leaflet"), showing: "We, the undersigned") == 7
   expect tab.texts(css(".shelf:last-child small"))[..2]
     == ["Provost Nautilus, for the Solid Roof", "Provost Nautilus, against the Upstairs"]
+}
+
+// The builders' line, and then the count of what will come.
+fn line_and_count(tab: BrowserTab) -> (Text, Text) {
+  (tab.texts(css(".works")).join(" "), tab.texts(css(".count-arrival li")).join(", "))
+}
+
+test "a ward that has just built umbrellas keeps them, and the Academy's job is dropped" {
+  tab = open_game()
+  tab.click("Tests")
+  tab.click("Pay 3 pearls: Ask it politely to stop")
+  expect line_and_count(tab)
+    == ("Heeding the Great Crack, 1 ward builds public umbrellas.", "nothing 13, a collapse 6")
+}
+
+test "while the Academy stands by the Solid Roof, one ward heeds the largest school" {
+  count = "nothing 13, a god 4, a collapse 1, a beast 1"
+  temples = "Heeding the Singer, 1 ward builds temples."
+  tab = open_game([:endorse(:roof)])
+  tab.click("Stand by the Solid Roof")
+  expect line_and_count(tab) == (temples, count)
+
+  tab.click("Next season")
+  tab.click("Stand by the Solid Roof")
+  expect line_and_count(tab)
+    == ("{temples} Heeding the Solid Roof, 1 ward builds ordinary housing.", count)
+
+  for _ in 4..=10 {
+    tab.click("Next season")
+    tab.click("Stand by the Solid Roof")
+  }
+
+  tab.click("Wait for the Day")
+  expect tab.texts(css(".bulletin h2")) == ["Any Other Business"]
+  expect tab.texts(css(".count-arrival li")) == ["nothing 13", "a beast 5", "a god 1"]
+}
+
+test "an endorsement's extra job is dropped if only this season's temples are left" {
+  tab = open_game(List.filled(6, :endorse(:worm)))
+  tab.click("Stand by the Worm")
+  expect line_and_count(tab)
+    == (
+      "Heeding the Singer, 1 ward builds temples. Heeding the Worm, 1 ward builds harpoon towers.",
+      "a beast 14, a god 5",
+    )
+}
+
+test "endorsing the largest school gives it all three jobs" {
+  tab = open_game()
+  tab.click(css(".cover.school-crack"))
+  tab.click("Endorse the Great Crack")
+  expect line_and_count(tab)
+    == (
+      "Heeding the Great Crack, 3 wards build public umbrellas.",
+      "nothing 11, a collapse 5, a beast 1, a god 1, a visitor 1",
+    )
+}
+
+test "the builders have nothing to do while every ward is ready for the Solid Roof" {
+  tab = open_game()
+  tab.click("Stand by the Solid Roof")
+  expect line_and_count(tab)
+    == (
+      "The builders have nothing to do, since every ward is ready.",
+      "nothing 14, a collapse 2, a beast 1, a god 1, a visitor 1",
+    )
 }

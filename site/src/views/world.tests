@@ -36,14 +36,49 @@ fn plinth(tab: BrowserTab, ward: Int) -> (Int, Int, Int) {
   (color.r, color.g, color.b)
 }
 
+const slate = (157, 180, 196)
+const violet = (180, 151, 232)
+const coral = (244, 128, 106)
+const gold = (240, 192, 76)
+
 test "each ward is drawn as built for what it expects" {
   tab = open_game([:endorse(:worm)])
   wait(5s)
-  coral = (244, 128, 106)
-  slate = (157, 180, 196)
   for ward in 0..12 {
     expect plinth(tab, ward) == if ward is 2 | 5 { coral } else { slate }
   }
+}
+
+test "the umbrellas that the gazette announces are drawn" {
+  tab = open_game()
+  tab.click("Tests")
+  tab.click("Pay 3 pearls: Ask it politely to stop")
+  wait(5s)
+  for ward in 0..12 {
+    expect plinth(tab, ward) == if ward == 5 { violet } else { slate }
+  }
+}
+
+test "a ward that got temples in one season may be ordinary housing in the next" {
+  tab = open_game([:endorse(:roof)])
+  for temple in [5, 2] {
+    tab.click("Stand by the Solid Roof")
+    wait(5s)
+    for ward in 0..12 {
+      expect plinth(tab, ward) == if ward == temple { gold } else { slate }
+    }
+
+    tab.click("Next season")
+  }
+}
+
+test "a city that stood by the Solid Roof ends with one ward of harpoon towers" {
+  // The last season's building is done before the Day, whose lights would tint the plinths.
+  tab = open_game(List.filled(9, :endorse(:roof)))
+  tab.click("Stand by the Solid Roof")
+  wait(5s)
+  plinths = List.filled_by(12, ward => plinth(tab, ward))
+  expect (plinths.count(color => color == coral), plinths.count(color => color == slate)) == (1, 11)
 }
 
 test "on the Day, the probe hangs in the sea below its district" {
