@@ -1,7 +1,7 @@
 // A game is ten seasons. In each, an observation arrives, the player makes one decision, the
 // scholars debate, and the city builds.
 import ./academy { Academy, Defection, Fact, Patch }
-import ./city { City, Ward }
+import ./city { City, Ward, ward_count }
 import ./debate
 import ./drill { Drill, Season, ice_meters, last_season }
 import ./findings { Finding, Question }
@@ -44,6 +44,33 @@ pub type Game {
   // Whatever is observed or tested is true of the drill.
   claim every fact in @academy.facts { fact.finding == @drill.answer(fact.finding.question) }
   claim every method { @drill == old @drill and @academy.remembers(old @academy) }
+  // The city changes only when a season is decided, and then just as the minutes say.
+  claim every method {
+    if old @stage is :deciding and @stage is :adjourned(minutes) {
+      is_true_account(minutes.works, old @city, @city, @academy)
+    } else {
+      @city == old @city
+    }
+  }
+
+// Each work is on a different ward, which expected something else before and now expects what its
+// school does. No other ward has changed.
+spec fn is_true_account(works: [Work], before: City, after: City, academy: Academy) -> Bool {
+  are_different = every later in 0..works.size {
+    every earlier in 0..later { works[earlier].ward != works[later].ward }
+  }
+
+  are_built = every work in works {
+    after.wards[work.ward] == academy.forecast(work.school)
+      and before.wards[work.ward] != after.wards[work.ward]
+  }
+
+  are_all = every ward in 0..ward_count {
+    after.wards[ward] == before.wards[ward] or any work in works { work.ward == ward }
+  }
+
+  are_different and are_built and are_all
+}
 
 pub fn Game.new(drill: Drill) -> Game {
   var academy = Academy()

@@ -1,6 +1,8 @@
-import ../rules/drill { Drill }
+import ../rules/drill { Drill, last_season }
 import ../rules/ending { voices }
+import ../rules/forecast { Forecast }
 import ../rules/scholars { Doubt }
+import ../rules/theory { School }
 
 fn reason(new_doubt: Doubt) -> Text {
   old_doubt = Doubt { facts: 6, patches: 6, words: 6 }
@@ -37,4 +39,39 @@ test "the first season's building is the same in any new game" (seed: u32) {
     == ("Heeding the Great Crack, 3 wards build public umbrellas.", [11, 5, 1, 1, 1])
   expect opening(seed, :endorse(:roof))
     == ("The builders have nothing to do, since every ward is ready.", [14, 2, 1, 1, 1])
+}
+
+// How many wards the builders' line says have built for the school.
+fn announced(line: Str, school: School) -> Int {
+  (_, some(rest)) = line.cut_text("Heeding {name_of(school)}, ") else return 0
+  rest.cut(' ').0.to_int() else panic("a number of wards should follow")
+}
+
+test "the wards that change in a season are those that the builders' line announces" (
+  seed: u32,
+  decisions: [Decision; last_season],
+) {
+  set_time_limit(120s)
+  var game = Game(Drill.from_seed(seed))
+  for decision in decisions {
+    before = copy game.city.wards
+    game.decide(
+      if game.refusal(decision) is none { decision } else { :endorse(game.academy.endorsed) }
+    )
+    line = builders_line(game)
+    promised = School.all.flat_map(
+      school => List.filled(announced(line, school), game.academy.forecast(school))
+    )
+
+    game.go_on()
+    var built = List<Forecast>()
+    for ward, forecast in game.city.wards {
+      if forecast != before[ward] { built.push(forecast) }
+    }
+
+    expect built.size == promised.size
+    for forecast in built {
+      expect built.count(it => it == forecast) == promised.count(it => it == forecast)
+    }
+  }
 }
