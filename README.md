@@ -50,8 +50,18 @@ what's drawn.
 **The ending depends on what everyone expects.**
 - Proved: an answer is agreed exactly when more than half of the voices give it. The best ending comes
   exactly when the agreed thing, place and signal are all right.
-- Only tested: that the voices are the twelve wards and seven scholars, how the city rebuilds, that the
-  best ending can be won, and the choice among the others.
+- Only tested: that the voices are the twelve wards and seven scholars, that the best ending can be
+  won, and the choice among the others.
+
+**The gazette reports just what the city builds.** Each season, one ward rebuilds for the theory with
+the most scholars, then one for the endorsed theory, and then another for it after an endorsement.
+Each job takes the next ward on the builders' round that expects something else and hasn't been
+rebuilt that season. If there's none, the job is dropped and isn't reported, and the builders keep
+their place.
+- Proved: each job in a season's minutes is on a different ward, which expected something else when
+  the season began, and then expects what that job's theory does. No other ward changes.
+- Only tested: which jobs are done and which wards they take, that the gazette's words match the
+  minutes, and that the picture and the count show the wards.
 
 It's also proved that a refused decision changes nothing, and that a test costs its price and never
 overdraws the purse. Saving, second tabs, double clicks and the phone layout are tested. The sound's

@@ -12,9 +12,17 @@ pub type City { pub readonly wards: [Forecast; ward_count], next_stop: Ward = 0 
 
 pub fn City.new() -> City { City { wards: [Forecast {}; ward_count] } }
 
-// Rebuilds the next ward on the builders' round that expects something else, and returns it.
-pub fn City.prepare(edit self, forecast: Forecast) -> Ward? {
-  claim (result is none) == every ward in old @wards { ward == forecast }
+// Rebuilds the next ward on the builders' round that expects something else and isn't spared, and
+// returns it. If there's none, the builders keep their place.
+pub fn City.prepare(edit self, forecast: Forecast, spared: [Ward] = []) -> Ward? {
+  claim (result is none)
+    == every ward in 0..ward_count { old @wards[ward] == forecast or spared.has(ward) }
+  claim if result is some(ward) {
+    old @wards[ward] != forecast and not spared.has(ward)
+  } else {
+    identical(self, old self)
+  }
+
   claim every ward in 0..ward_count {
     @wards[ward] == if result == ward { forecast } else { old @wards[ward] }
   }
@@ -22,7 +30,7 @@ pub fn City.prepare(edit self, forecast: Forecast) -> Ward? {
   for step in 0..ward_count {
     stop = (@next_stop + step) % ward_count
     ward = builders_round[stop]
-    if @wards[ward] == forecast { continue }
+    if @wards[ward] == forecast or spared.has(ward) { continue }
     @wards[ward] = forecast
     @next_stop = (stop + 1) % ward_count
     return ward

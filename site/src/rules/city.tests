@@ -14,6 +14,20 @@ test "a ward is rebuilt if only the place has changed" {
   expect city.prepare(Forecast { ..war, place: :docks }) == 5
 }
 
+test "the builders pass over a spared ward" {
+  var city = City()
+  expect city.prepare(war, spared: [5, 9]) == 2
+  expect city.prepare(war, spared: [5, 9]) == 6
+}
+
+test "the builders keep their place when only spared wards are left" {
+  var city = City()
+  for _ in 0..ward_count { _ = city.prepare(war) }
+  expect [city.prepare(Forecast {}), city.prepare(Forecast {})] == [5, 2]
+  expect city.prepare(war, spared: [5, 2]) is none
+  expect city.prepare(Forecast {}) == 9
+}
+
 test "a majority is more than half of everyone" {
   expect majority<Int>([1, 2, 1]) == 1
   expect majority<Int>([1, 2, 1, 2]) is none

@@ -131,12 +131,15 @@ pub fn Game.decide(edit self, decision: Decision) {
 }
 
 // One ward follows the largest school, and one follows the Academy, or two after an endorsement.
+// No ward is rebuilt twice in a season, so a job is dropped if no other ward needs it.
 fn prepare(edit city: City, academy: Academy, is_proclaimed: Bool) -> List<Work> {
   var advisers: List<School> = [academy.largest_school(), academy.endorsed]
   if is_proclaimed { advisers.push(academy.endorsed) }
   var works = List<Work>()
   for school in advisers {
-    if city.prepare(academy.forecast(school)) is some(ward) { works.push(Work { ward, school }) }
+    rebuilt = works.map(work => work.ward)
+    ward = city.prepare(academy.forecast(school), spared: rebuilt) else continue
+    works.push(Work { ward, school })
   }
 
   works

@@ -37,7 +37,7 @@ pub view Help(on.close) {
         "A troubled rival may patch itself. Each scholar weighs unexplained facts, patches and their own published words, and joins the theory that they doubt least."
       </li>
       <li>
-        "One ward rebuilds for the theory with the most scholars, and one for yours. A ward keeps what it expected when it was built, so news takes seasons to spread."
+        "One ward rebuilds for the theory with the most scholars, and one for yours. No ward is rebuilt twice in a season, so a job is dropped if no other ward needs it. A ward keeps what it expected when it was built, so news takes seasons to spread."
       </li>
     </ul>
     <details>
