@@ -75,7 +75,10 @@ The brief leaves these open.
   the theory's followers sign it.
 - You may patch any theory, even a rival that you'd like to make ugly. Scholars patch their own too,
   but never the endorsed one.
-- A ward keeps the expectation that it was built for, while a scholar's follows their theory.
+- A ward keeps the expectation that it was built for, while a scholar's follows their theory. A ward
+  expects "something else" even if only the place or the signal differs.
+- A saved game is replayed under today's rules, so a finished one may reopen on a different ending.
+  The endings found are those that were played to, and reopening neither adds nor removes one.
 
 ## The code
 

@@ -1,4 +1,5 @@
 import ./fixtures { plain_drill, played }
+import ./forecast { Forecast }
 
 test "a game opens on the hum, which the Solid Roof can't explain" {
   game = Game(plain_drill)
@@ -43,6 +44,34 @@ test "an endorsement rebuilds two wards, and then the largest school and the Aca
   :adjourned(minutes) = game.stage else panic("the season should be over")
   expect game.academy.followers(:crack).size == 4
   expect minutes.works == [Work { ward: 9, school: :crack }, Work { ward: 6, school: :worm }]
+}
+
+test "the builders agree with a plain queue of wards" (
+  seed: u32,
+  decisions: [Decision; last_season],
+) {
+  set_time_limit(120s)
+  var game = Game(Drill.from_seed(seed)), wards = [Forecast {}; ward_count]
+  var queue: List<Ward> = [5, 2, 9, 6, 0, 11, 4, 3, 8, 7, 1, 10]
+  for wish in decisions {
+    decision = if game.refusal(wish) is none { wish } else { :endorse(game.academy.endorsed) }
+    game.decide(decision)
+    jobs = [game.academy.largest_school(), game.academy.endorsed, game.academy.endorsed]
+    var works = List<Work>()
+    for school in jobs[..if decision is :endorse(_) { 3 } else { 2 }] {
+      forecast = game.academy.forecast(school)
+      at = queue.find_where(
+        ward => wards[ward] != forecast and works.all(work => work.ward != ward)
+      ) else continue
+      wards[queue[at]] = forecast
+      works.push(Work { ward: queue[at], school })
+      queue = queue[at + 1..] + queue[..at + 1]
+    }
+
+    :adjourned(minutes) = game.stage else panic("the season should be over")
+    expect minutes.works == works and game.city.wards == wards
+    game.go_on()
+  }
 }
 
 test "the drill goes the same way whatever is decided" (

@@ -48,3 +48,11 @@ test "endings are kept from game to game, and each is listed once" {
 
   expect save == Save { seed: 3, endings: [:minutes] }
 }
+
+test "an ending that was found is kept, even if its game now replays to another" {
+  decisions = List.filled(7, Decision.endorse(:worm)) + List.filled(3, Decision.endorse(:singer))
+  var save = Save { seed: 1782, decisions, endings: [:rear_guard] }
+  expect save.game().stage == :over and outcome(save.game()) == :schism
+  save.start_over(1)
+  expect save.endings == [:rear_guard]
+}
