@@ -1,5 +1,6 @@
 import ../rules/drill { Drill, last_season }
 import ../rules/ending { voices }
+import ../rules/fixtures { played }
 import ../rules/forecast { Forecast }
 import ../rules/scholars { Doubt }
 import ../rules/theory { School }
@@ -16,6 +17,16 @@ test "a defection is put down to the weight that fell furthest" {
     == "Doubt falls from 18 to 14: fewer patches."
   expect reason(Doubt { facts: 3, patches: 6, words: 2 })
     == "Doubt falls from 18 to 11: fewer words to eat."
+}
+
+test "an excuse's story leaves out what a scholar's patch overruled in the same season" {
+  var game = played([:endorse(:crack), :endorse(:crack)])
+  game.decide(:patch(:roof, :flute))
+
+  // The flute makes the noise narrow, and then the jack makes it wide.
+  expect game.academy.theory(:roof).patches == [:throat, :flute, :jack]
+  expect lead_story(:patch(:roof, :flute), game).story
+    == "The diagrams are being redrawn. The theory now predicts: a hum; one steady note."
 }
 
 fn builders_line(game: Game) -> Text {
