@@ -1,4 +1,4 @@
-import ../rules/drill { Drill, last_season }
+import ../rules/drill { Drill, Season, last_season }
 import ../rules/ending { voices }
 import ../rules/fixtures { played }
 import ../rules/forecast { Forecast }
@@ -27,6 +27,25 @@ test "an excuse's story leaves out what a scholar's patch overruled in the same 
   expect game.academy.theory(:roof).patches == [:throat, :flute, :jack]
   expect lead_story(:patch(:roof, :flute), game).story
     == "The diagrams are being redrawn. The theory now predicts: a hum; one steady note."
+}
+
+test "an excuse's story names just those of its consequences that the theory predicts" (
+  seed: u32,
+  endorsed: School,
+  season: Season,
+) {
+  set_time_limit(120s)
+  start = played(List.filled(season - 1, Decision.endorse(endorsed)), drill: Drill.from_seed(seed))
+  for school in School.all {
+    for excuse in start.academy.theory(school).excuses(start.academy.findings()) {
+      var game = copy start
+      game.decide(:patch(school, excuse))
+      story = lead_story(:patch(school, excuse), game).story
+      for finding in excuse.implies {
+        expect story.contains(finding.text) == game.academy.theory(school).predicts(finding)
+      }
+    }
+  }
 }
 
 fn builders_line(game: Game) -> Text {
