@@ -25,8 +25,8 @@ what's drawn.
 **A theory's predictions follow from its listed claims and patches.**
 - Proved: a theory is its school's claims and then its patches. Each prediction comes from the last
   of those that speaks on the question, and a theory is silent only if none does.
-- Only tested: which excuses are offered, and that what a theory expects of the Day is what it
-  predicts.
+- Only tested: which excuses are offered, that what a theory expects of the Day is what it predicts,
+  and that the gazette lists only those of an excuse's predictions that still stand after the debate.
 
 **Every conflict with an observation stays visible.**
 - Proved: a fact is marked against a theory exactly when it contradicts one of its claims or patches.

@@ -2,6 +2,8 @@
 import ../rules/academy { Academy, Defection }
 import ../rules/forecast { Arrival }
 import ../rules/game { Decision, Game, Work }
+import ../rules/ideas { Excuse }
+import ../rules/theory { Theory }
 import ./names { excuse_text, listed, name_of }
 import ./reports { Report, report_of }
 
@@ -13,10 +15,18 @@ pub fn lead_story(decision: Decision, game: Game) -> Report {
     }
     :patch(school, excuse) => Report {
       headline: excuse_text(school, excuse),
-      story: "The diagrams are being redrawn. The theory now predicts: {listed(excuse.implies)}.",
+      story: redrawing_text(game.academy.theory(school), excuse),
     }
     :run(trial) => report_of(game.result_of(trial) else panic("a test has its result at once"))
   }
+}
+
+// A scholar may have overruled the excuse with another in the same season.
+fn redrawing_text(theory: Theory, excuse: Excuse) -> Text {
+  predicted = excuse.implies.filter(finding => theory.predicts(finding))
+  var text = "The diagrams are being redrawn."
+  if not predicted.is_empty() { text.add(" The theory now predicts: {listed(predicted)}.") }
+  text
 }
 
 fn signatures_text(game: Game) -> Text {
