@@ -53,6 +53,18 @@ pub fn Academy.theory(self, school: School) -> Theory {
     any patch in @patches { patch.school == school and patch.excuse == excuse }
   }
 
+  // They keep the order in which they were attached, and none is repeated.
+  claim result.patches.size == @patches.count(patch => patch.school == school)
+  claim every at, patch in @patches {
+    if patch.school == school {
+      result.patches.get(@patches[..at].count(earlier => earlier.school == school)) == patch.excuse
+    }
+  } by {
+    prove @patches == @patches[..at] + [patch] + @patches[at + 1..]
+    filter_join(@patches[..at] + [patch], @patches[at + 1..], other => other.school == school)
+    filter_join(@patches[..at], [patch], other => other.school == school)
+  }
+
   Theory {
     school,
     patches: @patches.filter(patch => patch.school == school).map(patch => patch.excuse),
@@ -112,7 +124,15 @@ pub fn Academy.leaning(self, scholar: Scholar) -> School {
 
 pub fn Academy.record(edit self, fact: Fact) { @facts.push(fact) }
 
-pub fn Academy.attach(edit self, patch: Patch) { @patches.push(patch) }
+pub fn Academy.attach(edit self, patch: Patch) {
+  // The newest patch has the last word on its own theory, and no say in any other.
+  claim every finding in patch.excuse.implies { @theory(patch.school).predicts(finding) }
+  claim every school: School {
+    school == patch.school or @theory(school) == (old self).theory(school)
+  }
+
+  @patches.push(patch)
+}
 
 pub fn Academy.publish(edit self, author: Scholar, genre: Genre, school: School, season: Int) {
   @press.push(Pamphlet { author, genre, school, season })

@@ -1,5 +1,6 @@
 // What somebody expects of the Day, when the noise reaches the underside of the Roof.
 import ./findings { Finding }
+import ./ideas { Idea }
 import ./theory { Theory }
 
 pub table Arrival | finding: Finding | text: Str {
@@ -24,9 +25,56 @@ pub table Signal | finding: Finding | reply: Finding {
 pub data Forecast { arrival: Arrival = :nothing, place: District? = none, greeting: Signal? = none }
 
 pub fn Forecast.of(theory: Theory) -> Forecast {
+  // What a theory expects of the Day is just what it predicts.
+  claim theory.predict(:arrival)?.finding == result.arrival.finding
+  claim theory.predict(:place)?.finding == result.place?.finding
+  claim theory.predict(:greeting)?.finding == result.greeting?.finding
+
+  proof every_answer_is_listed(theory)
   Forecast {
     arrival: Arrival.all.first_where(arrival => theory.predicts(arrival.finding)) else :nothing,
     place: District.all.first_where(district => theory.predicts(district.finding)),
     greeting: Signal.all.first_where(signal => theory.predicts(signal.finding)),
+  }
+}
+
+// Every theory says what will come, and whatever it says of the Day has a row in the tables above.
+proof fn every_answer_is_listed(theory: Theory) {
+  claim theory.predict(:arrival) is some(prediction)
+    and any arrival in Arrival.all { prediction.finding == arrival.finding }
+  claim if theory.predict(:place) is some(prediction) {
+    any district in District.all { prediction.finding == district.finding }
+  }
+
+  claim if theory.predict(:greeting) is some(prediction) {
+    any signal in Signal.all { prediction.finding == signal.finding }
+  }
+
+  prove any tenet in theory.school.tenets { Idea.tenet(tenet).answer(:arrival) is not none } by {
+    cases theory.school
+  }
+
+  prove every finding: Finding {
+    if finding.question == :arrival {
+      any arrival in Arrival.all { arrival.finding == finding }
+    }
+  } by {
+    cases finding
+  }
+
+  prove every finding: Finding {
+    if finding.question == :place {
+      any district in District.all { district.finding == finding }
+    }
+  } by {
+    cases finding
+  }
+
+  prove every finding: Finding {
+    if finding.question == :greeting {
+      any signal in Signal.all { signal.finding == finding }
+    }
+  } by {
+    cases finding
   }
 }

@@ -56,6 +56,14 @@ pub table Excuse | words: Str                                      | implies: Li
 pub type Idea = tenet(Tenet) | patch(Excuse)
 
 pub fn Idea.implies(self) -> List<Finding> {
+  claim if self is :tenet(tenet) { result == tenet.implies }
+  claim if self is :patch(excuse) { result == excuse.implies }
+
+  // No idea gives two answers to one question.
+  claim every one in result {
+    every other in result { one == other or one.question != other.question }
+  }
+
   match self {
     :tenet(tenet) => tenet.implies
     :patch(excuse) => excuse.implies
@@ -73,5 +81,8 @@ pub fn Idea.answer(self, question: Question) -> Finding? {
 }
 
 pub fn Idea.contradicts(self, fact: Finding) -> Bool {
+  claim result
+    == any finding in @implies() { finding.question == fact.question and finding != fact }
+
   @implies().any(finding => finding.contradicts(fact))
 }

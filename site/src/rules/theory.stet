@@ -49,6 +49,11 @@ pub fn Theory.predict(self, question: Question) -> Prediction? {
 }
 
 pub fn Theory.predicts(self, finding: Finding) -> Bool {
+  claim result == any at, idea in @ideas() {
+    idea.implies().has(finding)
+      and every later in at + 1..@ideas().size { not @ideas()[later].contradicts(finding) }
+  }
+
   @predict(finding.question)?.finding == finding
 }
 
