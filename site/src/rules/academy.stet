@@ -41,7 +41,11 @@ spec fn begins_with<T: Equal>(whole: [T], start: [T]) -> Bool {
   start.size <= whole.size and every at in 0..start.size { whole[at] == start[at] }
 }
 
-pub fn Academy.findings(self) -> List<Finding> { @facts.map(fact => fact.finding) }
+pub fn Academy.findings(self) -> List<Finding> {
+  claim result.size == @facts.size and every at, fact in @facts { result[at] == fact.finding }
+
+  @facts.map(fact => fact.finding)
+}
 
 pub fn Academy.theory(self, school: School) -> Theory {
   claim result.school == school
@@ -84,9 +88,32 @@ pub proof fn conflicts_are_for_good(past: Academy, now: Academy, school: School,
   prove every idea in past.theory(school).ideas() { now.theory(school).ideas().has(idea) }
 }
 
-pub fn Academy.standing(self, school: School) -> Standing { @theory(school).standing(@findings()) }
+pub fn Academy.standing(self, school: School) -> Standing {
+  // Every recorded fact is weighed, whether it was seen or paid for, and so is every patch.
+  claim result.school == school
+  claim result.conflicts == @facts.count(fact => @is_wrong_about(school, fact))
+  claim result.silences == @facts.count(fact => @is_silent_on(school, fact))
+  claim result.patches == @patches.count(patch => patch.school == school)
 
-pub fn Academy.forecast(self, school: School) -> Forecast { Forecast.of(@theory(school)) }
+  @theory(school).standing(@findings())
+}
+
+spec fn Academy.is_wrong_about(self, school: School, fact: Fact) -> Bool {
+  @theory(school).predict(fact.finding.question) is some(prediction)
+    and prediction.finding != fact.finding
+}
+
+spec fn Academy.is_silent_on(self, school: School, fact: Fact) -> Bool {
+  @theory(school).predict(fact.finding.question) is none
+}
+
+pub fn Academy.forecast(self, school: School) -> Forecast {
+  claim @theory(school).predict(:arrival)?.finding == result.arrival.finding
+  claim @theory(school).predict(:place)?.finding == result.place?.finding
+  claim @theory(school).predict(:greeting)?.finding == result.greeting?.finding
+
+  Forecast.of(@theory(school))
+}
 
 pub fn Academy.side(self, scholar: Scholar) -> School { @sides[Int(scholar)] }
 
@@ -95,10 +122,32 @@ pub fn Academy.followers(self, school: School) -> List<Scholar> {
   Scholar.all.filter(scholar => @side(scholar) == school)
 }
 
+spec fn Academy.headcount(self, school: School) -> Int {
+  Scholar.all.count(scholar => @side(scholar) == school)
+}
+
 // A tie goes to the endorsed school, and then to the older one.
 pub fn Academy.largest_school(self) -> School {
+  claim every school: School { @headcount(school) <= @headcount(result) }
+  claim result == @endorsed or @headcount(@endorsed) < @headcount(result)
+  claim every school: School {
+    if result != @endorsed and Int(school) < Int(result) { @headcount(school) < @headcount(result) }
+  }
+
   var largest = @endorsed
-  for school in School.all {
+  for at, school in School.all {
+    invariant largest == @endorsed
+      or (Int(largest) < at and @headcount(@endorsed) < @headcount(largest))
+    invariant every other: School {
+      if Int(other) < at { @headcount(other) <= @headcount(largest) }
+    }
+
+    invariant every other: School {
+      if largest != @endorsed and Int(other) < Int(largest) {
+        @headcount(other) < @headcount(largest)
+      }
+    }
+
     if @followers(school).size > @followers(largest).size { largest = school }
   }
 
@@ -106,7 +155,24 @@ pub fn Academy.largest_school(self) -> School {
 }
 
 pub fn Academy.doubt(self, scholar: Scholar, school: School) -> Doubt {
+  spec conflicts = @facts.count(fact => @is_wrong_about(school, fact))
+  spec silences = @facts.count(fact => @is_silent_on(school, fact))
+  spec for_facts = scholar.rigor * (2 * conflicts + silences)
+  spec for_patches = scholar.taste * @patches.count(patch => patch.school == school)
+  spec for_words =
+    scholar.pride * @press.count(pamphlet => must_take_back(scholar, pamphlet, school))
+  claim result.facts == for_facts and result.patches == for_patches and result.words == for_words
+  claim result.total() == for_facts + for_patches + for_words
+
   scholar.doubt(@standing(school), @press)
+}
+
+// To belong to a school, a scholar takes back their insults to it and their praise of its rivals.
+spec fn must_take_back(scholar: Scholar, pamphlet: Pamphlet, school: School) -> Bool {
+  pamphlet.author == scholar and match pamphlet.genre {
+    :insult => pamphlet.school == school
+    :defense | :signature | :conversion(_) => pamphlet.school != school
+  }
 }
 
 // The side that the scholar would take if the debate were held now.

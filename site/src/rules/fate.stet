@@ -9,6 +9,16 @@ pub fn Fate.of(consequence: Finding, theory: Theory, facts: [Finding]) -> Fate {
   claim (result is :refuted | :excused) == any fact in facts { fact.contradicts(consequence) }
   claim if result == :confirmed { facts.has(consequence) and theory.predicts(consequence) }
 
+  // It's called excused only if the theory has come to predict such a fact, and refuted only if
+  // not.
+  claim if result == :excused {
+    any fact in facts { fact.contradicts(consequence) and theory.predicts(fact) }
+  }
+
+  claim if result == :refuted {
+    any fact in facts { fact.contradicts(consequence) and not theory.predicts(fact) }
+  }
+
   if facts.first_where(fact => fact.contradicts(consequence)) is some(fact) {
     return if theory.predicts(fact) { :excused } else { :refuted }
   }
