@@ -18,6 +18,11 @@ pub data Defection {
   new_doubt: Doubt,
 }
 
+pub spec fn Defection.eases_doubt(self) -> Bool {
+  (before, after) = (@old_doubt, @new_doubt)
+  after.facts + after.patches + after.words < before.facts + before.patches + before.words
+}
+
 pub type Academy {
   pub readonly facts: List<Fact> = [],
   pub readonly patches: List<Patch> = [],
@@ -155,16 +160,31 @@ pub fn Academy.largest_school(self) -> School {
 }
 
 pub fn Academy.doubt(self, scholar: Scholar, school: School) -> Doubt {
-  spec conflicts = @facts.count(fact => @is_wrong_about(school, fact))
-  spec silences = @facts.count(fact => @is_silent_on(school, fact))
-  spec for_facts = scholar.rigor * (2 * conflicts + silences)
-  spec for_patches = scholar.taste * @patches.count(patch => patch.school == school)
-  spec for_words =
-    scholar.pride * @press.count(pamphlet => must_take_back(scholar, pamphlet, school))
-  claim result.facts == for_facts and result.patches == for_patches and result.words == for_words
-  claim result.total() == for_facts + for_patches + for_words
+  claim result.facts == scholar.rigor * @unexplained(school)
+  claim result.patches == scholar.taste * @patch_count(school)
+  claim result.words == scholar.pride * @words_to_eat(scholar, school)
+  claim result.total() == @points(scholar, school)
 
   scholar.doubt(@standing(school), @press)
+}
+
+pub spec fn Academy.points(self, scholar: Scholar, school: School) -> Int {
+  scholar.rigor * @unexplained(school)
+    + scholar.taste * @patch_count(school)
+    + scholar.pride * @words_to_eat(scholar, school)
+}
+
+spec fn Academy.unexplained(self, school: School) -> Int {
+  2 * @facts.count(fact => @is_wrong_about(school, fact))
+    + @facts.count(fact => @is_silent_on(school, fact))
+}
+
+spec fn Academy.patch_count(self, school: School) -> Int {
+  @patches.count(patch => patch.school == school)
+}
+
+spec fn Academy.words_to_eat(self, scholar: Scholar, school: School) -> Int {
+  @press.count(pamphlet => must_take_back(scholar, pamphlet, school))
 }
 
 // To belong to a school, a scholar takes back their insults to it and their praise of its rivals.
@@ -172,6 +192,37 @@ spec fn must_take_back(scholar: Scholar, pamphlet: Pamphlet, school: School) -> 
   pamphlet.author == scholar and match pamphlet.genre {
     :insult => pamphlet.school == school
     :defense | :signature | :conversion(_) => pamphlet.school != school
+  }
+}
+
+// There's no theory that the scholar doubts less than the one that they hold.
+pub spec fn Academy.is_settled(self, scholar: Scholar) -> Bool {
+  every school: School { @points(scholar, @side(scholar)) <= @points(scholar, school) }
+}
+
+// A pamphlet adds only to its author's doubt, and only about the theories that it's at odds with.
+pub proof fn a_pamphlet_binds_its_author(past: Academy, now: Academy, pamphlet: Pamphlet) {
+  require now.facts == past.facts and now.patches == past.patches
+  require now.press == past.press + [pamphlet]
+  claim every scholar: Scholar {
+    every school: School {
+      now.points(scholar, school)
+        == past.points(scholar, school)
+          + if must_take_back(scholar, pamphlet, school) { scholar.pride } else { 0 }
+    }
+  }
+
+  prove every school: School { now.unexplained(school) == past.unexplained(school) } by {
+    count_same(
+      now.facts,
+      fact => now.is_wrong_about(school, fact),
+      fact => past.is_wrong_about(school, fact),
+    )
+    count_same(
+      now.facts,
+      fact => now.is_silent_on(school, fact),
+      fact => past.is_silent_on(school, fact),
+    )
   }
 }
 
@@ -215,6 +266,31 @@ pub fn Academy.reconsider(edit self, scholar: Scholar, season: Int) -> Defection
   claim @side(scholar) == (old self).leaning(scholar)
   claim every other: Scholar { other == scholar or @side(other) == (old self).side(other) }
   claim (result is none) == (@side(scholar) == (old self).side(scholar))
+  claim @facts == old @facts and @patches == old @patches and @endorsed == old @endorsed
+  claim if result is some(defection) {
+    defection.scholar == scholar
+      and defection.from == (old self).side(scholar)
+      and defection.to == @side(scholar)
+      and defection.old_doubt == (old self).doubt(scholar, defection.from)
+      and defection.new_doubt == (old self).doubt(scholar, defection.to)
+      and defection.eases_doubt()
+      and @press
+        == old @press + [
+          Pamphlet {
+            author: scholar,
+            genre: :conversion(defection.from),
+            school: defection.to,
+            season,
+          },
+        ]
+  } else {
+    identical(self, old self)
+  }
+
+  claim @is_settled(scholar)
+  claim every other: Scholar {
+    if (old self).is_settled(other) { @is_settled(other) }
+  }
 
   (from, to) = (@side(scholar), @leaning(scholar))
   if from == to { return none }
@@ -228,5 +304,6 @@ pub fn Academy.reconsider(edit self, scholar: Scholar, season: Int) -> Defection
 
   @sides[Int(scholar)] = to
   @publish(scholar, :conversion(from), to, season)
+  proof a_pamphlet_binds_its_author(old self, self, @press[@press.size - 1])
   defection
 }
