@@ -124,6 +124,8 @@ pub fn Academy.side(self, scholar: Scholar) -> School { @sides[Int(scholar)] }
 
 // The proudest come first.
 pub fn Academy.followers(self, school: School) -> List<Scholar> {
+  claim every scholar: Scholar { result.has(scholar) == (@side(scholar) == school) }
+
   Scholar.all.filter(scholar => @side(scholar) == school)
 }
 
@@ -257,6 +259,16 @@ pub fn Academy.publish(edit self, author: Scholar, genre: Genre, school: School,
 
 // The school's followers all sign the endorsement, which makes it harder for them to leave.
 pub fn Academy.endorse(edit self, school: School, season: Int) {
+  claim @endorsed == school and @facts == old @facts and @patches == old @patches
+  claim @press
+    == old @press + (old self).followers(school)
+      .map(author => Pamphlet { author, genre: :signature, school, season })
+  claim every author: Scholar {
+    if @side(author) == school {
+      @press.has(Pamphlet { author, genre: :signature, school, season })
+    }
+  }
+
   @endorsed = school
   for scholar in @followers(school) { @publish(scholar, :signature, school, season) }
 }

@@ -6,6 +6,7 @@ import ./debate
 import ./drill { Drill, Season, ice_meters, last_season }
 import ./findings { Finding, Question }
 import ./ideas { Excuse }
+import ./scholars { Pamphlet, Scholar }
 import ./theory { School }
 
 pub const first_purse = 3
@@ -43,6 +44,11 @@ pub type Game {
 }
   // Whatever is observed or tested is true of the drill.
   claim every fact in @academy.facts { fact.finding == @drill.answer(fact.finding.question) }
+  // No season's news is lost, and all else that's known came from a test.
+  claim @academy.facts.filter(fact => not fact.is_from_test) == news_up_to(@drill, @season)
+  // Once a season is decided, every scholar holds a theory that they doubt least.
+  claim @stage is :deciding or every scholar: Scholar { @academy.is_settled(scholar) }
+  claim @stage is not :over or @season == last_season
   claim every method { @drill == old @drill and @academy.remembers(old @academy) }
   // The city changes only when a season is decided, and then just as the minutes say.
   claim every method {
@@ -52,6 +58,11 @@ pub type Game {
       @city == old @city
     }
   }
+
+spec fn news_up_to(drill: Drill, season: Season) -> List<Fact> {
+  news = Fact { finding: drill.answer(drill.news[season - 1]), season }
+  if season == 1 { [news] } else { news_up_to(drill, season - 1) + [news] }
+}
 
 // Each work is on a different ward, which expected something else before and now expects what its
 // school does. No other ward has changed.
@@ -91,6 +102,17 @@ pub fn Game.result_of(self, trial: Trial) -> Finding? {
 }
 
 pub fn Game.refusal(self, decision: Decision) -> Refusal? {
+  claim (result is none)
+    == (@stage is :deciding and match decision {
+      :endorse(_) => true
+      :patch(school, excuse) => not @academy.theory(school).patches.has(excuse)
+        and any fact in @academy.facts {
+          excuse.implies.has(fact.finding) and not @academy.theory(school).predicts(fact.finding)
+        }
+      :run(trial) => trial.price <= @pearls
+        and every fact in @academy.facts { fact.finding.question != trial.question }
+    })
+
   if @stage is not :deciding { return :not_now }
   match decision {
     :endorse(_) => none
@@ -114,6 +136,43 @@ pub fn Game.decide(edit self, decision: Decision) {
     @pearls == old @pearls - if decision is :run(trial) { trial.price } else { 0 }
   }
 
+  // The decision is carried out and minuted, and nothing is done that wasn't decided.
+  claim if succeeds {
+    @stage is :adjourned(minutes) and minutes.decision == decision
+  }
+
+  claim if succeeds {
+    @academy.endorsed == if decision is :endorse(school) { school } else { old @academy.endorsed }
+  }
+
+  claim if succeeds and decision is :run(trial) {
+    @academy.facts
+      == old @academy.facts
+        + [Fact { finding: @drill.answer(trial.question), season: @season, is_from_test: true }]
+  } else {
+    @academy.facts == old @academy.facts
+  }
+
+  claim if succeeds and decision is :patch(school, excuse) {
+    @academy.patches.get(old @academy.patches.size) == Patch { school, excuse, season: @season }
+  }
+
+  // Any other new patch is a scholar's, and isn't on the endorsed theory.
+  spec decided = old @academy.patches.size + Int(decision is :patch(_, _))
+  claim if succeeds {
+    @academy.patches.size <= decided + 1 and every at in decided..@academy.patches.size {
+      @academy.patches[at].author is not none and @academy.patches[at].school != @academy.endorsed
+    }
+  }
+
+  claim if succeeds and decision is :endorse(school) {
+    every scholar: Scholar {
+      if (old @academy).side(scholar) == school {
+        @academy.press.has(Pamphlet { author: scholar, genre: :signature, school, season: @season })
+      }
+    }
+  }
+
   if @refusal(decision) is some(reason) { fail reason }
   match decision {
     :endorse(school) => @academy.endorse(school, @season)
@@ -125,7 +184,9 @@ pub fn Game.decide(edit self, decision: Decision) {
     }
   }
 
+  spec signed = @academy.press
   defections = debate.hold(edit @academy, @season)
+  prove every pamphlet in signed { @academy.press.has(pamphlet) }
   works = prepare(edit @city, @academy, is_proclaimed: decision is :endorse(_))
   @stage = :adjourned(Minutes { decision, defections, works })
 }
@@ -155,6 +216,20 @@ pub fn Game.go_on(edit self) {
 
   claim if succeeds and old @season == last_season { @stage is :over and @depth() == ice_meters }
 
+  // A new season's news is recorded, and paid for if the endorsed theory foresaw it.
+  claim if succeeds and @stage is :deciding {
+    @academy.facts == old @academy.facts + [Fact { finding: @news(), season: @season }]
+      and @was_foreseen == (old @academy).theory(old @academy.endorsed).predicts(@news())
+      and @pearls == old @pearls + if @was_foreseen { 3 } else { 1 }
+  } else {
+    @academy.facts == old @academy.facts and @pearls == old @pearls
+  }
+
+  // Nobody changes their mind between seasons, or on the Day.
+  claim @academy.endorsed == old @academy.endorsed
+  claim @academy.patches == old @academy.patches and @academy.press == old @academy.press
+  claim every scholar: Scholar { @academy.side(scholar) == (old @academy).side(scholar) }
+
   if @stage is not :adjourned(_) { fail Refusal.not_now }
   if @season == last_season {
     @stage = :over
@@ -163,8 +238,9 @@ pub fn Game.go_on(edit self) {
 
   @season += 1
   @stage = :deciding
-  @academy.record(Fact { finding: @news(), season: @season })
-  @was_foreseen = @academy.theory(@academy.endorsed).predicts(@news())
+  news = @drill.news_in(@season)
+  @academy.record(Fact { finding: news, season: @season })
+  @was_foreseen = @academy.theory(@academy.endorsed).predicts(news)
   @pearls += stipend + if @was_foreseen { foresight_prize } else { 0 }
 }
 
