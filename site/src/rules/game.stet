@@ -5,6 +5,7 @@ import ./city { City, Ward, ward_count }
 import ./debate
 import ./drill { Drill, Season, ice_meters, last_season }
 import ./findings { Finding, Question }
+import ./forecast { Forecast }
 import ./ideas { Excuse }
 import ./scholars { Pamphlet, Scholar }
 import ./theory { School }
@@ -58,6 +59,16 @@ pub type Game {
       @city == old @city
     }
   }
+  claim every method {
+    if old @stage is :deciding and @stage is :adjourned(minutes) {
+      are_due(
+        minutes.works,
+        if minutes.decision is :endorse(_) { 3 } else { 2 },
+        old @city,
+        @academy,
+      )
+    }
+  }
 
 spec fn news_up_to(drill: Drill, season: Season) -> List<Fact> {
   news = Fact { finding: drill.answer(drill.news[season - 1]), season }
@@ -81,6 +92,25 @@ spec fn is_true_account(works: [Work], before: City, after: City, academy: Acade
   }
 
   are_different and are_built and are_all
+}
+
+// Of a season's jobs, the first is the largest school's and the rest are the Academy's. The works
+// are just those jobs that some ward needed, in that order.
+spec fn are_due(works: [Work], jobs: Int, before: City, academy: Academy) -> Bool {
+  (largest, endorsed) = (academy.largest_school(), academy.endorsed)
+  first = Int(jobs >= 1 and is_needed(academy.forecast(largest), before, works, 0))
+  second = Int(jobs >= 2 and is_needed(academy.forecast(endorsed), before, works, first))
+  third = Int(jobs >= 3 and is_needed(academy.forecast(endorsed), before, works, first + second))
+  works.size == first + second + third and every at, work in works {
+    work.school == if at < first { largest } else { endorsed }
+  }
+}
+
+// Whether a ward still expects something else, leaving aside those of the works that are done.
+spec fn is_needed(forecast: Forecast, before: City, works: [Work], done: Int) -> Bool {
+  any ward in 0..ward_count {
+    before.wards[ward] != forecast and every at, work in works { at >= done or work.ward != ward }
+  }
 }
 
 pub fn Game.new(drill: Drill) -> Game {
@@ -173,6 +203,11 @@ pub fn Game.decide(edit self, decision: Decision) {
     }
   }
 
+  // The builders are never idle while a ward is out of step with the Academy.
+  claim if succeeds and @city == old @city {
+    every ward in @city.wards { ward == @academy.forecast(@academy.endorsed) }
+  }
+
   if @refusal(decision) is some(reason) { fail reason }
   match decision {
     :endorse(school) => @academy.endorse(school, @season)
@@ -194,10 +229,16 @@ pub fn Game.decide(edit self, decision: Decision) {
 // One ward follows the largest school, and one follows the Academy, or two after an endorsement.
 // No ward is rebuilt twice in a season, so a job is dropped if no other ward needs it.
 fn prepare(edit city: City, academy: Academy, is_proclaimed: Bool) -> List<Work> {
+  claim is_true_account(result, old city, city, academy)
+  claim are_due(result, if is_proclaimed { 3 } else { 2 }, old city, academy)
+
   var advisers: List<School> = [academy.largest_school(), academy.endorsed]
   if is_proclaimed { advisers.push(academy.endorsed) }
   var works = List<Work>()
-  for school in advisers {
+  for job, school in advisers {
+    invariant is_true_account(works, old city, city, academy)
+    invariant are_due(works, job, old city, academy)
+
     rebuilt = works.map(work => work.ward)
     ward = city.prepare(academy.forecast(school), spared: rebuilt) else continue
     works.push(Work { ward, school })

@@ -1,5 +1,4 @@
 import ./fixtures { plain_drill, played }
-import ./forecast { Forecast }
 
 test "a game opens on the hum, which the Solid Roof can't explain" {
   game = Game(plain_drill)
