@@ -1,13 +1,30 @@
 // The ending depends on what everyone expects when the probe comes through.
+import ./academy { Academy }
 import ./city { majority }
 import ./drill { Drill }
+import ./findings { Finding }
 import ./forecast { Arrival, District, Forecast, Signal }
 import ./game { Game }
 import ./scholars { Scholar }
 
 // Each ward has a voice, and so has each scholar.
 pub fn voices(game: Game) -> List<Forecast> {
+  claim result.size == 12 + 7
+  claim every finding: Finding {
+    if finding.question.is_about_the_day() {
+      result.count(voice => expects(voice, finding)) == support(game, finding)
+    }
+  }
+
   scholars = Scholar.all.map(scholar => game.academy.forecast(game.academy.side(scholar)))
+  prove every finding: Finding {
+    if finding.question.is_about_the_day() {
+      scholars.count(voice => expects(voice, finding)) == scholars_for(game, finding)
+    }
+  } by {
+    speak_for_their_theories(game.academy, Scholar.all, scholars, finding)
+  }
+
   game.city.wards.map(ward => ward) + scholars
 }
 
@@ -85,4 +102,81 @@ pub fn Ending.of(consensus: Consensus, drill: Drill) -> Ending {
 }
 
 // The ending that the game would have if the probe came through now.
-pub fn outcome(game: Game) -> Ending { Ending.of(Consensus.of(voices(game)), game.drill) }
+pub fn outcome(game: Game) -> Ending {
+  // Between them, these settle each of the thirteen endings.
+  claim (result is :hello | :reception | :wrong_door) == is_agreed(game, :visitor_comes)
+  claim (result is :trophy | :rear_guard) == is_agreed(game, :beast_comes)
+  claim (result is :idol | :schism) == is_agreed(game, :god_comes)
+  claim (result is :near_miss | :lifeless) == is_agreed(game, :collapse_comes)
+  claim (result is :fence | :minutes) == is_agreed(game, :nothing_comes)
+  claim (result is :hello | :reception | :trophy | :idol | :near_miss | :fence | :symposium)
+    == is_agreed(game, game.drill.answer(:place))
+  claim if result is :hello | :reception {
+    (result == :hello) == is_agreed(game, game.drill.answer(:greeting))
+  }
+
+  everyone = voices(game)
+  consensus = Consensus.of(everyone)
+  prove every arrival: Arrival {
+    (consensus.arrival == arrival) == is_agreed(game, arrival.finding)
+  } by {
+    count_same(
+      everyone,
+      voice => voice.arrival == arrival,
+      voice => expects(voice, arrival.finding),
+    )
+  }
+
+  prove every place: District { (consensus.place == place) == is_agreed(game, place.finding) } by {
+    count_same(everyone, voice => voice.place == place, voice => expects(voice, place.finding))
+  }
+
+  prove every signal: Signal {
+    (consensus.greeting == signal) == is_agreed(game, signal.finding)
+  } by {
+    count_same(everyone, voice => voice.greeting == signal, voice => expects(voice, signal.finding))
+  }
+
+  Ending.of(consensus, game.drill)
+}
+
+// It takes ten of the twelve wards and seven scholars.
+spec fn is_agreed(game: Game, finding: Finding) -> Bool { support(game, finding) >= 10 }
+
+// A ward expects what it was built for, and a scholar what their theory now predicts.
+spec fn support(game: Game, finding: Finding) -> Int {
+  game.city.wards.count(ward => expects(ward, finding)) + scholars_for(game, finding)
+}
+
+spec fn scholars_for(game: Game, finding: Finding) -> Int {
+  Scholar.all.count(scholar => backs(game.academy, scholar, finding))
+}
+
+spec fn expects(voice: Forecast, finding: Finding) -> Bool {
+  voice.arrival.finding == finding
+    or voice.place?.finding == finding
+    or voice.greeting?.finding == finding
+}
+
+proof fn speak_for_their_theories(
+  academy: Academy,
+  scholars: [Scholar],
+  forecasts: [Forecast],
+  finding: Finding,
+) {
+  require forecasts.size == scholars.size
+  require every at, scholar in scholars {
+    expects(forecasts[at], finding) == backs(academy, scholar, finding)
+  }
+
+  claim forecasts.count(voice => expects(voice, finding))
+    == scholars.count(scholar => backs(academy, scholar, finding))
+
+  if scholars.size > 0 {
+    speak_for_their_theories(academy, scholars[1..], forecasts[1..], finding)
+  }
+}
+
+spec fn backs(academy: Academy, scholar: Scholar, finding: Finding) -> Bool {
+  academy.theory(academy.side(scholar)).predicts(finding)
+}
