@@ -1,5 +1,7 @@
 import ./drill { Drill }
-import ./game { Decision, Game }
+import ./game { Decision, Game, Trial }
+import ./ideas { Excuse }
+import ./theory { School }
 
 // A heated drill that is heading for the Docks, and listens for drums.
 pub const plain_drill = Drill {
@@ -28,3 +30,17 @@ pub const road_to_hello: List<Decision> = [
   :patch(:upstairs, :anchor), :run(:hail), :patch(:upstairs, :ear), :patch(:upstairs, :bent),
   :patch(:upstairs, :office), :patch(:upstairs, :kettle),
 ]
+
+// Most generated Decisions are refused. A Whim's number picks among those that wouldn't be.
+pub type Whim = endorse(School) | patch(School, u8) | run(u8)
+
+pub fn decision_for(whim: Whim, game: Game) -> Decision {
+  (choices, pick) = match whim {
+    :endorse(school) => return :endorse(school)
+    :patch(school, pick) => (Excuse.all.map(excuse => Decision.patch(school, excuse)), pick)
+    :run(pick) => (Trial.all.map(trial => Decision.run(trial)), pick)
+  }
+
+  allowed = choices.filter(choice => game.refusal(choice) is none)
+  if allowed.is_empty() { :endorse(game.academy.endorsed) } else { allowed[Int(pick) % allowed.size] }
+}
