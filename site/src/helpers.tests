@@ -12,7 +12,7 @@ expect Drill.from_seed(seed) == plain_drill
 // Opens the page on a game in which these decisions have been made.
 pub fn open_game(decisions: List<Decision> = []) -> BrowserTab {
   tab = open_blank_tab()
-  tab.store(:local, "ceiling", json.encode(Save { seed, decisions }))
+  tab.store(:local, "ceiling", json.encode(Save(seed, decisions: decisions)))
   tab.set_frame_rate(2)
   tab.visit("/")
   tab

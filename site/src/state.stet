@@ -3,7 +3,7 @@ import storage
 import ./rules/game { Decision }
 import ./rules/save { Save }
 
-var first_save = Save { seed: new_seed() }
+var first_save = Save(new_seed())
 live slot = storage.slot("ceiling", @first_save)
 
 pub live game = @slot.value.game()

@@ -42,5 +42,9 @@ pub fn decision_for(whim: Whim, game: Game) -> Decision {
   }
 
   allowed = choices.filter(choice => game.refusal(choice) is none)
-  if allowed.is_empty() { :endorse(game.academy.endorsed) } else { allowed[Int(pick) % allowed.size] }
+  if allowed.is_empty() {
+    :endorse(game.academy.endorsed)
+  } else {
+    allowed[Int(pick) % allowed.size]
+  }
 }

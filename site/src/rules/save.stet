@@ -5,16 +5,26 @@ import ./drill { Drill }
 import ./ending { Ending, outcome }
 import ./game { Decision, Game }
 
-pub data Save {
-  seed: u32,
+pub type Save {
+  pub readonly seed: u32,
   decisions: List<Decision> = [],
   // Whether the player is still reading what came of the last decision.
   is_reading: Bool = false,
   // The endings that have been reached, in this game or an earlier one.
-  endings: List<Ending> = [],
+  pub readonly endings: List<Ending> = [],
 }
+  // No ending that was found is lost, and only starting again changes the drill or takes back a
+  // decision.
+  claim every method {
+    every ending in old @endings { @endings.has(ending) }
+  }
+  claim every method except [start_over] {
+    @seed == old @seed and every at, decision in old @decisions { @decisions.get(at) == decision }
+  }
 
 pub Save is Json
+
+pub fn Save.new(seed: u32, take decisions: List<Decision> = []) -> Save { Save { seed, decisions } }
 
 pub fn Save.game(self) -> Game {
   claim result.drill == Drill.from_seed(@seed)
@@ -37,6 +47,12 @@ pub fn Save.game(self) -> Game {
 
 // A refused decision, such as the second of a double click, is dropped.
 pub fn Save.decide(edit self, decision: Decision) {
+  claim if (old self).game().refusal(decision) is none {
+    @decisions == old @decisions + [decision] and @is_reading
+  } else {
+    identical(self, old self)
+  }
+
   if @game().refusal(decision) is not none { return }
   @decisions.push(decision)
   @is_reading = true

@@ -1,4 +1,4 @@
-import ./fixtures { played }
+import ./fixtures { Whim, decision_for, played }
 
 fn finish(edit save: Save, decision: Decision) {
   for _ in 0..10 {
@@ -55,4 +55,39 @@ test "an ending that was found is kept, even if its game now replays to another"
   expect save.game().stage == :over and outcome(save.game()) == :schism
   save.start_over(1)
   expect save.endings == [:rear_guard]
+}
+
+// What a player may do in a season. A stray decision is one from a double click or a stale tab.
+data Turn { whim: Whim, stray: Decision, goes_on_twice: Bool }
+
+test "after every step, a reloaded save is the game that was played" (
+  seed: u32,
+  turns: [Turn; 10],
+) {
+  set_time_limit(120s)
+  var save = Save { seed }, game = Game(Drill.from_seed(seed))
+  for turn in turns {
+    expect save.endings == []
+    decision = decision_for(turn.whim, game)
+    if game.refusal(turn.stray) is not none { save.decide(turn.stray) }
+    save.decide(decision)
+    save.decide(turn.stray)
+    game.decide(decision)
+    expect json.decode<Save>(json.encode(save)).game() == game
+
+    save.go_on()
+    if turn.goes_on_twice { save.go_on() }
+    game.go_on()
+    expect json.decode<Save>(json.encode(save)).game() == game
+  }
+
+  expect save.decisions.size == 10 and save.endings == [outcome(game)]
+}
+
+test "a save from the first release still opens" {
+  save = json.decode<Save>(
+    `{"seed":1782,"decisions":[{"endorse":"singer"},{"run":"hail"},{"patch":["upstairs","ear"]}],"is_reading":true,"endings":["near_miss"]}`
+  )
+  expect save.game().season == 3 and save.game().stage is :adjourned(_)
+  expect save.game().academy.forecast(:upstairs).greeting == :drums and save.endings == [:near_miss]
 }
