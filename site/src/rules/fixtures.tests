@@ -48,3 +48,9 @@ pub fn decision_for(whim: Whim, game: Game) -> Decision {
     allowed[Int(pick) % allowed.size]
   }
 }
+
+// These decisions buy every test, so that the plain drill's last season has all sixteen facts.
+pub const road_to_every_fact: List<Decision> = [
+  :endorse(:singer), :run(:bait), :run(:prayer), :run(:pulse), :endorse(:worm), :run(:gong),
+  :endorse(:upstairs), :run(:survey), :run(:hail),
+]

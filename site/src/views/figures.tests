@@ -1,5 +1,8 @@
+import math { pi }
 import test_tabs { BrowserTab, css, wait }
 import ../helpers { open_game }
+import ../rules/fixtures { played, road_to_every_fact }
+import ../rules/theory { Verdict }
 
 with test_tabs
 
@@ -46,4 +49,32 @@ test "being wrong about the pitch earns a cross, and being silent on it doesn't"
   tab.click(css(".cover.school-upstairs"))
   wait(2s)
   expect color(tab, 15.6, 98.7) == red
+}
+
+// Reads a fact's mark off the ring of ice. An excused one is a thin cross, with cloth around it.
+fn mark_of(tab: BrowserTab, fact_index: Int, has_patches: Bool) -> Verdict? {
+  zoom = if has_patches { 1.0 } else { 1.35 }
+  angle = pi * (0.25 + 0.1 * F64(fact_index * 7 % 16))
+  (x, y) = (74.0 * zoom * angle.sin(), -74.0 * zoom * angle.cos())
+  middle = color(tab, x, y)
+  is_crossed = middle.0 > middle.1 + 60
+  if is_crossed and color(tab, x, y + 6.0) == cloth { return :excused }
+  if middle == red { :conflict } else { none }
+}
+
+test "with all sixteen facts in, each diagram has a mark for every conflict and no other" {
+  set_time_limit(120s)
+  academy = played(road_to_every_fact).academy
+  tab = open_game(road_to_every_fact)
+  for school in School.all {
+    tab.click(css(".cover.school-{school.name}"))
+    wait(8s)
+    theory = academy.theory(school)
+    for at, fact in academy.findings() {
+      verdict = theory.verdict(fact)
+      expected: Verdict? = if verdict is :excused | :conflict { verdict } else { none }
+      expect (school, fact, mark_of(tab, at, not theory.patches.is_empty()))
+        == (school, fact, expected)
+    }
+  }
 }

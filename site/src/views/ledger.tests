@@ -1,5 +1,6 @@
 import test_tabs { css }
 import ../helpers { open_game }
+import ../rules/fixtures { played, road_to_every_fact }
 
 with test_tabs
 
@@ -19,10 +20,37 @@ test "the ledger has every fact against every theory, newest first, with excused
 }
 
 test "the longest ledger that pearls can buy shows every fact" {
-  tab = open_game([
-    :endorse(:singer), :run(:bait), :run(:prayer), :run(:pulse), :endorse(:worm), :run(:gong),
-    :endorse(:upstairs), :run(:survey), :run(:hail),
-  ])
+  tab = open_game(road_to_every_fact)
   tab.click("Ledger")
   expect tab.count(css("tbody tr")) == 16
+}
+
+test "every cell of the longest ledger has its verdict, and each wrong answer, even on the Day" {
+  decisions = road_to_every_fact + [:endorse(:roof)]
+  records = played(decisions).academy
+  tab = open_game(decisions)
+  tab.click("Ledger")
+  for column, school in School.all {
+    theory = records.theory(school)
+    cells = tab.texts(css("tbody td:nth-child({column + 2})")).reversed()
+    expect cells.size == 16
+    for at, fact in records.findings() {
+      said = theory.ideas()
+        .flat_map(idea => idea.implies())
+        .filter(finding => finding.question == fact.question)
+      errors =
+        Set.of(said.filter(finding => finding != fact)).keys().map(error => " said {error.text}")
+      mark = if said.is_empty() {
+        "? silent"
+      } else if errors.is_empty() {
+        "✓ fits"
+      } else if said.last() == fact {
+        "✗ excused"
+      } else {
+        "✗ conflict"
+      }
+
+      expect cells[at] == mark + errors.join("")
+    }
+  }
 }

@@ -1,5 +1,6 @@
 import test_tabs { css }
 import ../helpers { open_game }
+import ../rules/fixtures { played, road_to_every_fact }
 
 with test_tabs
 
@@ -37,4 +38,28 @@ test "a theory that didn't see the news coming earns only the stipend" {
   tab = open_game([:endorse(:crack)])
   expect tab.texts(css(".purse")) == ["4 pearls"]
   expect tab.has_text(css(".prompt"), "only 1 pearl, since the Great Crack did not foresee this.")
+}
+
+test "late in a game, each theory's page has its patches in order, and marks all that was wrong" {
+  records = played(road_to_every_fact).academy
+  tab = open_game(road_to_every_fact)
+  for school in School.all {
+    tab.click(css(".cover.school-{school.name}"))
+    excuses = records.patches.filter(patch => patch.school == school).map(patch => patch.excuse)
+    expect tab.texts(css(".statement.patch"))
+      == excuses.map(excuse => "{school.subject} {excuse.words}.")
+
+    said =
+      school.tenets.flat_map(tenet => tenet.implies) + excuses.flat_map(excuse => excuse.implies)
+    var marked = List<Text>()
+    for finding in said {
+      fact = records.findings().first_where(fact => fact.question == finding.question) else continue
+      is_excused = said.last_where(other => other.question == fact.question) == fact
+      if finding != fact {
+        marked.push("{finding.text} {if is_excused { "✗ excused" } else { "✗" }}")
+      }
+    }
+
+    expect tab.texts(css(".fate-refuted, .fate-excused")) == marked
+  }
 }
