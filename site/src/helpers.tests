@@ -6,11 +6,11 @@ import ./rules/game { Decision }
 import ./rules/save { Save }
 
 // This seed gives the drill that the rules' tests use, so the same decisions work on both.
-const seed: u32 = 1782
-expect Drill.from_seed(seed) == plain_drill
+const plain_seed: u32 = 1782
+expect Drill.from_seed(plain_seed) == plain_drill
 
 // Opens the page on a game in which these decisions have been made.
-pub fn open_game(decisions: List<Decision> = []) -> BrowserTab {
+pub fn open_game(decisions: List<Decision> = [], seed: u32 = plain_seed) -> BrowserTab {
   tab = open_blank_tab()
   tab.store(:local, "ceiling", json.encode(Save(seed, decisions: decisions)))
   tab.set_frame_rate(2)

@@ -1,16 +1,9 @@
-import ./drill { last_season }
-import ./fixtures { plain_drill, played, road_to_hello }
+import ./fixtures { plain_drill, played, road_of, road_to, road_to_hello, surveying }
 import ./game { Decision }
 import ./theory { School }
 
-// Makes the opening decisions, and then stands by the school until the Day.
 fn standing_by(school: School, opening: [Decision] = []) -> Ending {
-  outcome(played(List.filled_by(last_season, at => opening.get(at) else :endorse(school))))
-}
-
-// Has the school find out where the drill is.
-fn surveying(school: School) -> List<Decision> {
-  [:endorse(school), :endorse(school), :endorse(school), :run(:survey), :patch(school, :anchor)]
+  outcome(played(road_of(school, opening)))
 }
 
 test "twelve wards and seven scholars begin by expecting nothing" {
@@ -44,3 +37,8 @@ test "a city that changes its mind at the last moment agrees on nothing" {
 }
 
 test "the best ending can be won" { expect outcome(played(road_to_hello)) == :hello }
+
+test "each of the thirteen endings can be reached" {
+  expect Ending.all.size == 13
+  expect Ending.all.map(ending => outcome(played(road_to(ending)))) == Ending.all
+}

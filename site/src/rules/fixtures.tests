@@ -1,4 +1,5 @@
-import ./drill { Drill }
+import ./drill { Drill, last_season }
+import ./ending { Ending }
 import ./game { Decision, Game, Trial }
 import ./ideas { Excuse }
 import ./theory { School }
@@ -54,3 +55,31 @@ pub const road_to_every_fact: List<Decision> = [
   :endorse(:singer), :run(:bait), :run(:prayer), :run(:pulse), :endorse(:worm), :run(:gong),
   :endorse(:upstairs), :run(:survey), :run(:hail),
 ]
+
+// Has the school find out where the plain drill is.
+pub fn surveying(school: School) -> List<Decision> {
+  [:endorse(school), :endorse(school), :endorse(school), :run(:survey), :patch(school, :anchor)]
+}
+
+// Makes the opening decisions, and then stands by the school until the Day.
+pub fn road_of(school: School, opening: [Decision] = []) -> List<Decision> {
+  List.filled_by(last_season, at => opening.get(at) else :endorse(school))
+}
+
+pub fn road_to(ending: Ending) -> List<Decision> {
+  match ending {
+    :hello => road_to_hello
+    :reception => road_of(:upstairs, surveying(:upstairs))
+    :wrong_door => road_of(:upstairs)
+    :trophy => road_of(:worm, surveying(:worm))
+    :rear_guard => road_of(:worm)
+    :idol => road_of(:singer, surveying(:singer))
+    :schism => road_of(:singer)
+    :near_miss => road_of(:crack, surveying(:crack))
+    :lifeless => road_of(:crack)
+    :fence => road_of(:roof, surveying(:roof))
+    :minutes => road_of(:roof)
+    :symposium => road_of(:upstairs, surveying(:roof) + [:patch(:upstairs, :anchor)])
+    :footnote => road_of(:upstairs, List.filled(7, Decision.endorse(:crack)))
+  }
+}

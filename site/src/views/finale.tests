@@ -1,6 +1,6 @@
-import test_tabs { css }
+import test_tabs { css, wait }
 import ../helpers { open_game }
-import ../rules/fixtures { road_to_hello }
+import ../rules/fixtures { road_to, road_to_hello }
 
 with test_tabs
 
@@ -34,4 +34,13 @@ test "the ending says what was expected and what was true, and is remembered in 
   }
 
   expect tab.texts(css(".endings .found")) == ["The Rear Guard", "Any Other Business"]
+}
+
+test "every ending is told and drawn" {
+  set_time_limit(120s)
+  ending = each(Ending.all)
+  tab = open_game(road_to(ending))
+  wait(2s)
+  expect tab.texts(css(".bulletin h2")) == [ending.title]
+  expect tab.has_text(css(".story"), "the Docks")
 }
