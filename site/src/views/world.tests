@@ -101,3 +101,23 @@ test "the wards' beams light up the place that they expect, and not the drill's"
   )
   expect reds[0] > reds[1] + 50 and reds[0] > reds[2] + 50
 }
+
+test "the drill is drawn at each season's depth, above any district" {
+  set_time_limit(120s)
+
+  // Each has a seed, how far across its district is, and how many tenths of the ice are drilled.
+  (seed, across, tenths) = each(
+    (u32(7), 1.0 / 6.0, [1, 2, 3, 4, 4, 5, 6, 7, 8, 9]),
+    (u32(2), 3.0 / 6.0, [1, 2, 3, 4, 5, 6, 6, 7, 8, 9]),
+  )
+
+  tab = open_game(seed: seed)
+  for tenth in tenths {
+    wait(4s)
+    down = 0.14 + 0.032 * F64(tenth)
+    expect has_probe_at(tab, across, down) and not has_probe_at(tab, across, down + 0.032)
+    expect tab.name_of(canvas).contains("through {(1900 * tenth).with_commas()} of")
+    tab.click("Stand by the Solid Roof")
+    tab.click(css(".bulletin .primary"))
+  }
+}
