@@ -70,8 +70,6 @@ pub fn Academy.theory(self, school: School) -> Theory {
     }
   } by {
     prove @patches == @patches[..at] + [patch] + @patches[at + 1..]
-    filter_join(@patches[..at] + [patch], @patches[at + 1..], other => other.school == school)
-    filter_join(@patches[..at], [patch], other => other.school == school)
   }
 
   Theory {
@@ -88,6 +86,7 @@ pub proof fn conflicts_are_for_good(past: Academy, now: Academy, school: School,
     now.theory(school).verdict(fact) is :excused | :conflict
   }
 
+  // The patches are all still there, so the idea that the fact contradicted is too.
   prove every patch in past.patches { now.patches.has(patch) }
   prove every excuse in past.theory(school).patches { now.theory(school).patches.has(excuse) }
   prove every idea in past.theory(school).ideas() { now.theory(school).ideas().has(idea) }
@@ -214,18 +213,7 @@ pub proof fn a_pamphlet_binds_its_author(past: Academy, now: Academy, pamphlet: 
     }
   }
 
-  prove every school: School { now.unexplained(school) == past.unexplained(school) } by {
-    count_same(
-      now.facts,
-      fact => now.is_wrong_about(school, fact),
-      fact => past.is_wrong_about(school, fact),
-    )
-    count_same(
-      now.facts,
-      fact => now.is_silent_on(school, fact),
-      fact => past.is_silent_on(school, fact),
-    )
-  }
+  prove every school: School { now.unexplained(school) == past.unexplained(school) }
 }
 
 // The side that the scholar would take if the debate were held now.

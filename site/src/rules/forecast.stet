@@ -1,6 +1,5 @@
 // What somebody expects of the Day, when the noise reaches the underside of the Roof.
 import ./findings { Finding }
-import ./ideas { Idea }
 import ./theory { Theory }
 
 pub table Arrival | finding: Finding | text: Str {
@@ -50,31 +49,21 @@ proof fn every_answer_is_listed(theory: Theory) {
     any signal in Signal.all { prediction.finding == signal.finding }
   }
 
-  prove any tenet in theory.school.tenets { Idea.tenet(tenet).answer(:arrival) is not none } by {
-    cases theory.school
-  }
-
   prove every finding: Finding {
     if finding.question == :arrival {
       any arrival in Arrival.all { arrival.finding == finding }
     }
-  } by {
-    cases finding
   }
 
   prove every finding: Finding {
     if finding.question == :place {
       any district in District.all { district.finding == finding }
     }
-  } by {
-    cases finding
   }
 
   prove every finding: Finding {
     if finding.question == :greeting {
       any signal in Signal.all { signal.finding == finding }
     }
-  } by {
-    cases finding
   }
 }
