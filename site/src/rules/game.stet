@@ -203,6 +203,14 @@ pub fn Game.decide(edit self, decision: Decision) {
     }
   }
 
+  // The minutes name just the scholars who changed sides.
+  claim if succeeds and @stage is :adjourned(minutes) {
+    every scholar: Scholar {
+      minutes.defections.count(defection => defection.scholar == scholar)
+        == Int(@academy.side(scholar) != (old @academy).side(scholar))
+    }
+  }
+
   // The builders are never idle while a ward is out of step with the Academy.
   claim if succeeds and @city == old @city {
     every ward in @city.wards { ward == @academy.forecast(@academy.endorsed) }
