@@ -59,14 +59,10 @@ pub type Game {
       @city == old @city
     }
   }
+  // The builders do every job that's needed. An endorsement gives them a third.
   claim every method {
     if old @stage is :deciding and @stage is :adjourned(minutes) {
-      are_due(
-        minutes.works,
-        if minutes.decision is :endorse(_) { 3 } else { 2 },
-        old @city,
-        @academy,
-      )
+      are_due(minutes.works, 2 + Int(minutes.decision is :endorse(_)), old @city, @academy)
     }
   }
 
@@ -166,7 +162,7 @@ pub fn Game.decide(edit self, decision: Decision) {
     @pearls == old @pearls - if decision is :run(trial) { trial.price } else { 0 }
   }
 
-  // The decision is carried out and minuted, and nothing is done that wasn't decided.
+  // The decision is minuted and carried out. Nothing else moves the seal or adds a fact.
   claim if succeeds {
     @stage is :adjourned(minutes) and minutes.decision == decision
   }
@@ -195,6 +191,7 @@ pub fn Game.decide(edit self, decision: Decision) {
     }
   }
 
+  // An endorsed theory's followers all sign.
   claim if succeeds and decision is :endorse(school) {
     every scholar: Scholar {
       if (old @academy).side(scholar) == school {
@@ -238,7 +235,7 @@ pub fn Game.decide(edit self, decision: Decision) {
 // No ward is rebuilt twice in a season, so a job is dropped if no other ward needs it.
 fn prepare(edit city: City, academy: Academy, is_proclaimed: Bool) -> List<Work> {
   claim is_true_account(result, old city, city, academy)
-  claim are_due(result, if is_proclaimed { 3 } else { 2 }, old city, academy)
+  claim are_due(result, 2 + Int(is_proclaimed), old city, academy)
 
   var advisers: List<School> = [academy.largest_school(), academy.endorsed]
   if is_proclaimed { advisers.push(academy.endorsed) }
