@@ -20,56 +20,80 @@ It's written in Stet, whose pages are experimental. It has only been tried in Ch
 ## The rules that it keeps
 
 The proofs are about the code in site/src/rules, and about calls that return. They say nothing of
-what's drawn.
+what's drawn, and take the tables of claims, excuses, weights and prices as given. No rule relies on
+a check at run time.
 
 **A theory's predictions follow from its listed claims and patches.**
-- Proved: a theory is its school's claims and then its patches. Each prediction comes from the last
-  of those that speaks on the question, and a theory is silent only if none does.
-- Only tested: which excuses are offered, that what a theory expects of the Day is what it predicts,
-  and that the gazette lists only those of an excuse's predictions that still stand after the debate.
+- Proved: a theory is its school's claims and then its patches, in the order that they were attached.
+  Each prediction comes from the last of those that speaks on the question, and a theory is silent
+  only if none does. A new patch changes no other theory. What a theory expects of the Day is what
+  it predicts.
+- Only tested: that the excuses on offer are those that would be accepted, that a theory's page lists
+  its ideas in that order, and that the gazette lists only those of an excuse's predictions that
+  still stand after the debate.
 
 **Every conflict with an observation stays visible.**
-- Proved: a fact is marked against a theory exactly when it contradicts one of its claims or patches.
-  A patch may turn that mark from "conflict" to "excused", but it stays for the rest of the game. No
-  fact, patch or pamphlet is ever withdrawn.
-- Only tested: that the ledger, the theory's page and its diagram show those marks.
+- Proved: each season's news is recorded, and so is each test's result. A fact is marked against a
+  theory exactly when it contradicts one of its claims or patches. A patch may turn that mark from
+  "conflict" to "excused", but it stays for the rest of the game. No fact, patch or pamphlet is ever
+  withdrawn.
+- Only tested: that the ledger, the theory's page and its diagram show those marks. All three are
+  read back for all five theories, in one game that has all sixteen facts.
 
 **Scholars change sides by weighing unexplained facts, patches and their own published words.**
+- Proved: a scholar's doubt about a theory counts every recorded fact that it gets wrong twice, and
+  every one that it's silent on once. It adds the theory's patches, and the scholar's own pamphlets
+  that they'd have to take back, and multiplies each of the three by how much that scholar minds it.
+  Nobody else's pamphlet counts.
 - Proved: a scholar moves only by reconsidering. They then take a theory that they doubt least, and
-  stay put in a tie. More conflicts, silences or patches always add to their doubt, as does a pamphlet
-  of their own that they'd have to take back. Nobody else's pamphlet does.
-- Only tested: the counting of a theory's conflicts and silences, the exact weights, and that every
-  scholar reconsiders each season.
+  stay put in a tie. Once a season is decided, all seven hold a theory that they doubt least, and the
+  minutes name just those who moved. Scholars add at most one patch a season, to a theory of their
+  own that isn't the endorsed one.
+- Only tested, against a plain model: whether a scholar patches, who does and with what, which of
+  two equal rivals a scholar joins, and who insults whom.
 
 **The drill's true progress never depends on what anyone believes.**
-- Proved: the seed settles the drill, and nothing in a game changes it. Two games with one drill have
-  the same depth and the same news in the same season. No decision moves the drill or the calendar,
-  and the probe is through after the tenth season. Every recorded fact is true of the drill.
-- Only tested: that the picture shows it at that depth.
+- Proved: the seed settles the drill, nothing in a game changes it, and only starting again changes a
+  save's seed. Two games with one drill have the same depth and the same news in the same season. No
+  decision moves the drill or the calendar, and the probe is through after the tenth season. Every
+  recorded fact is true of the drill.
+- Only tested: the depth of each season, and that the picture shows the drill there.
 
 **The ending depends on what everyone expects.**
-- Proved: an answer is agreed exactly when more than half of the voices give it. The best ending comes
-  exactly when the agreed thing, place and signal are all right.
-- Only tested: that the voices are the twelve wards and seven scholars, that the best ending can be
-  won, and the choice among the others.
+- Proved: an answer is agreed exactly when ten or more of the twelve wards and seven scholars give it.
+  Each of the thirteen endings is settled by which thing is agreed, if any, and by whether the right
+  place and the right signal are. The best one comes exactly when all three are right.
+- Only tested: that the best ending can be won against each of the 5,184 drills, that a seed gives no
+  other drill, that all thirteen endings can be reached against one of them, and that the page tells
+  them. The test's player knows the drill and can try again, so a win needn't be easy to find.
 
 **The gazette reports just what the city builds.** Each season, one ward rebuilds for the theory with
 the most scholars, then one for the endorsed theory, and then another for it after an endorsement.
 Each job takes the next ward on the builders' round that expects something else and hasn't been
 rebuilt that season. If there's none, the job is dropped and isn't reported, and the builders keep
 their place.
-- Proved: each job in a season's minutes is on a different ward, which expected something else when
-  the season began, and then expects what that job's theory does. No other ward changes.
-- Only tested: which jobs are done and which wards they take, that the gazette's words match the
-  minutes, and that the picture and the count show the wards.
+- Proved: a season's minutes have just those jobs, in that order, and one is dropped only if there's
+  no such ward. Each is on a different ward, which expected something else when the season began, and
+  then expects what that job's theory does. No other ward changes. Given one job, the builders take
+  the next such ward from where they stand.
+- Only tested: that they carry their place from one job and season to the next, that the gazette's
+  words match the minutes, and that the picture and the count show the wards.
 
-It's also proved that a refused decision changes nothing, and that a test costs its price and never
-overdraws the purse. Saving, second tabs, double clicks and the phone layout are tested. The sound's
-switch is tested, but not what it sounds like.
+**A decision does what it says.**
+- Proved: one is accepted exactly when the season is still open, an excuse is new to its theory and
+  explains a fact that the theory doesn't, and a test is affordable and its answer not yet known. An
+  endorsement then moves the seal and is signed by the theory's followers, an excuse is attached, or
+  a test costs its price and records its result. A refused decision changes nothing. Each new season
+  pays 1 pearl, or 3 if the endorsed theory foresaw its news.
+- Proved: a save adds each accepted decision and no other, and drops none until you start again. No
+  step of play loses an ending that was found.
+- Only tested: that a save replays to the game that was played, the browser's storage, second tabs,
+  double clicks and the phone layout. The sound's switch is tested, but not what it sounds like.
 
 ## What was decided
 
 The brief leaves these open.
+- A tie for the most scholars goes to the endorsed theory, and then to the one that's listed first.
 - A conflict counts as two unexplained facts, and a silence as one.
 - An endorsement sways the city directly. It reaches scholars only through their own words, since
   the theory's followers sign it.
