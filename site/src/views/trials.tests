@@ -34,3 +34,9 @@ test "a test can't be bought without the pearls, or after the season's decision"
   tab.click("Tests")
   expect tab.count(css(".trial button:disabled")) == 6
 }
+
+test "a theory that got a test wrong keeps its cross once it has an excuse" {
+  tab = open_game([:run(:bait), :patch(:worm, :corset)])
+  tab.click("Tests")
+  expect tab.texts(css(".trial-bait .school-worm")) == ["The Worm: it goes for bait ✗ excused"]
+}
