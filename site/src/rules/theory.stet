@@ -68,6 +68,11 @@ pub fn Theory.clashes(self, fact: Finding) -> List<Idea> {
   @ideas().filter(idea => idea.contradicts(fact))
 }
 
+// Each answer that the theory has given and the fact contradicts, oldest first.
+pub fn Theory.errors(self, fact: Finding) -> List<Finding> {
+  Set.of(@clashes(fact).filter_map(idea => idea.answer(fact.question))).keys()
+}
+
 pub fn Theory.verdict(self, fact: Finding) -> Verdict {
   claim (result is :fits | :excused) == @predicts(fact)
   claim (result == :silent) == (@predict(fact.question) is none)

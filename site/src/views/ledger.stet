@@ -42,10 +42,9 @@ pub view Ledger() {
 view Judgment(school: School, fact: Finding) {
   live theory = @academy.theory(school)
   live verdict = @theory.verdict(fact)
-  live errors = @theory.clashes(fact).filter_map(idea => idea.answer(fact.question))
 
   <span class="entry verdict-{@verdict.name}">
     {verdict_text(@verdict)}
-    for error in Set.of(@errors) key error.name { " " <small>"said {error.text}"</small> }
+    for error in @theory.errors(fact) key error.name { " " <small>"said {error.text}"</small> }
   </span>
 }

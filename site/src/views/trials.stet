@@ -1,7 +1,9 @@
 // The tests that can be paid for, and what each theory has staked on them.
+import ../rules/findings { Finding }
 import ../rules/game { Trial }
-import ../rules/theory { School }
+import ../rules/theory { School, Theory }
 import ../state
+import ../words/names { listed }
 
 pub view Trials() {
   <div class="trials">
@@ -25,16 +27,14 @@ view Proposal(trial: Trial) {
     }
     <ul>
       for school in School.all {
-        prediction = @game.academy.theory(school).predict(trial.question) else continue
+        theory = @game.academy.theory(school)
+        prediction = theory.predict(trial.question) else continue
         <li class="school-{school.name}">
           <b>"{school.title}:"</b>
-          " {prediction.finding.text}"
           if @outcome is some(outcome) {
-            if outcome == prediction.finding {
-              <span class="verdict-fits">" ✓"</span>
-            } else {
-              <span class="verdict-conflict">" ✗"</span>
-            }
+            <Settlement theory={theory} fact={outcome}/>
+          } else {
+            " {prediction.finding.text}"
           }
         </li>
       }
@@ -52,4 +52,19 @@ view Proposal(trial: Trial) {
       </button>
     }
   </article>
+}
+
+// A wrong answer stays on the paper, whatever the theory has come to predict.
+view Settlement(theory: Theory, fact: Finding) {
+  match theory.verdict(fact) {
+    :fits => { " {fact.text}" <span class="verdict-fits">" ✓"</span> }
+    :conflict => {
+      " {listed(theory.errors(fact))}" <span class="verdict-conflict">" ✗"</span>
+    }
+    :excused => {
+      " {listed(theory.errors(fact))}"
+      <span class="verdict-excused">" ✗ excused"</span>
+    }
+    :silent => {}
+  }
 }

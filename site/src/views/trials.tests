@@ -1,9 +1,7 @@
 import test_tabs { css }
 import ../helpers { open_game }
-import ../rules/findings { Finding }
 import ../rules/fixtures { played, road_to, road_to_every_fact }
 import ../rules/game { Decision }
-import ../rules/theory { Theory }
 
 with test_tabs
 
