@@ -6,7 +6,7 @@ import ./rules/game { Decision }
 import ./rules/save { Save }
 
 // This seed gives the drill that the rules' tests use, so the same decisions work on both.
-const plain_seed: u32 = 1782
+pub const plain_seed: u32 = 1782
 expect Drill.from_seed(plain_seed) == plain_drill
 
 // Opens the page on a game in which these decisions have been made.

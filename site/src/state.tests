@@ -1,6 +1,6 @@
 import json
 import test_tabs { css }
-import ./helpers { open_game }
+import ./helpers { open_game, plain_seed }
 
 with test_tabs
 
@@ -11,4 +11,34 @@ test "a frozen tab's Play again doesn't wipe out a game that another tab has beg
   tab.store(:local, "ceiling", newer, is_heard: false)
   tab.click("Play again")
   expect tab.texts(css(".season")) == ["Season 5 of 10"]
+}
+
+// Each has the seasons that the tab has seen played, and the presses that end in a step.
+const steps: List<(Int, List<Text>)> = [
+  (0, ["Stand by the Solid Roof"]),
+  (0, ["Attach an excuse", "The Roof has swallowed a flute."]),
+  (0, ["Tests", "Pay 3 pearls: Listen for a heartbeat"]),
+  (0, ["Stand by the Solid Roof", "Next season"]),
+  (1, ["New game", "Start again"]),
+  (10, ["New game"]),
+  (10, ["Play again"]),
+]
+
+test "whatever is pressed in a tab that has fallen behind, it catches up and changes nothing" {
+  set_time_limit(120s)
+  (seasons, presses) = each(steps)
+  is_same_game = each(true, false)
+  is_reading = each(true, false)
+  if is_same_game and seasons == 10 { return }
+  tab = open_game(List.filled(seasons, :endorse(:roof)))
+  for press in presses[..presses.size - 1] { tab.click(press) }
+
+  var newer =
+    Save(if is_same_game { plain_seed } else { 7 }, decisions: List.filled(4, :endorse(:roof)))
+  if is_reading { newer.decide(:endorse(:worm)) }
+  tab.store(:local, "ceiling", json.encode(newer), is_heard: false)
+  tab.click(presses[presses.size - 1])
+  expect tab.stored(:local, "ceiling") == json.encode(newer)
+  expect tab.texts(css(".season")) == ["Season 5 of 10"]
+  expect tab.is_visible("Next season") == is_reading
 }
