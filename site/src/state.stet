@@ -12,19 +12,20 @@ pub live endings = @slot.value.endings
 
 fn new_seed() -> u32 { u32.wrap(Random.below(1_000_000_000)) }
 
-pub fn decide(decision: Decision) {
-  @slot.change(save => save.decide(decision))
-  show_bulletin()
-}
+pub fn decide(decision: Decision) { take_step(save => save.decide(decision)) }
 
-pub fn go_on() {
-  @slot.change(save => save.go_on())
-  show_bulletin()
-}
+pub fn go_on() { take_step(save => save.go_on()) }
 
 pub fn start_over() {
   next_seed = new_seed()
-  @slot.change(save => save.start_over(next_seed))
+  take_step(save => save.start_over(next_seed))
+}
+
+// A step is meant for the game on the screen. If the browser froze this tab while another played
+// on, the step is dropped, and the tab catches up.
+fn take_step(step: pure fn(edit Save)) {
+  shown = copy @slot.value
+  @slot.change(save => if save == shown { step(edit save) })
   show_bulletin()
 }
 

@@ -42,3 +42,21 @@ test "whatever is pressed in a tab that has fallen behind, it catches up and cha
   expect tab.texts(css(".season")) == ["Season 5 of 10"]
   expect tab.is_visible("Next season") == is_reading
 }
+
+test "a game can be played on when the browser will save no more" {
+  tab = open_game()
+  tab.set_storage_full(true)
+  for _ in 1..=2 {
+    tab.click("Stand by the Solid Roof")
+    tab.click("Next season")
+  }
+
+  expect tab.texts(css(".season")) == ["Season 3 of 10"]
+  expect tab.has_text(css("body"), "couldn't be saved")
+
+  // Once there's room, the next step saves those seasons too.
+  tab.set_storage_full(false)
+  tab.click("Stand by the Solid Roof")
+  tab.reload()
+  expect tab.texts(css(".season")) == ["Season 3 of 10"] and tab.is_visible("Next season")
+}
