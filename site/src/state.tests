@@ -1,5 +1,5 @@
 import json
-import test_tabs { css }
+import test_tabs { css, open_tab }
 import ./helpers { open_game, plain_seed }
 
 with test_tabs
@@ -59,4 +59,13 @@ test "a game can be played on when the browser will save no more" {
   tab.click("Stand by the Solid Roof")
   tab.reload()
   expect tab.texts(css(".season")) == ["Season 3 of 10"] and tab.is_visible("Next season")
+}
+
+test "a reload before the first decision doesn't move the drill" {
+  tab = open_tab("/")
+  drill = tab.name_of(css("#scene"))
+  for _ in 0..4 {
+    tab.reload()
+    expect tab.name_of(css("#scene")) == drill
+  }
 }
