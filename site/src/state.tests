@@ -69,3 +69,24 @@ test "a reload before the first decision doesn't move the drill" {
     expect tab.name_of(css("#scene")) == drill
   }
 }
+
+test "at every step from a first visit, the game on the screen is the one that's saved" {
+  set_time_limit(120s)
+  tab = open_tab("/")
+  tab.set_frame_rate(2)
+  rounds: List<List<Text>> = [
+    [],
+    ["Stand by the Solid Roof"],
+    ["Next season"],
+    ["New game", "Start again"],
+    ["Tests", "Pay 3 pearls: Listen for a heartbeat", "Theories"],
+  ]
+
+  for presses in rounds {
+    for press in presses { tab.click(press) }
+    expect tab.stored(:local, "ceiling") is not none
+    other = open_tab("/")
+    expect other.screen() == tab.screen()
+    other.close()
+  }
+}
