@@ -12,6 +12,12 @@ pub live endings = @slot.value.endings
 
 fn new_seed() -> u32 { u32.wrap(Random.below(1_000_000_000)) }
 
+// The first game is saved at once, so that its drill outlasts a reload. Text that can't be read may
+// be a newer release's save, so it's left alone until the player makes a move.
+task save_first_game {
+  if @slot.found is none and not @slot.is_unreadable { @slot.set(@first_save) }
+}
+
 pub fn decide(decision: Decision) { take_step(save => save.decide(decision)) }
 
 pub fn go_on() { take_step(save => save.go_on()) }

@@ -1,5 +1,5 @@
 import json
-import test_tabs { css, open_tab }
+import test_tabs { css, open_blank_tab, open_tab }
 import ./helpers { open_game, plain_seed }
 
 with test_tabs
@@ -89,4 +89,12 @@ test "at every step from a first visit, the game on the screen is the one that's
     expect other.screen() == tab.screen()
     other.close()
   }
+}
+
+test "just opening the page doesn't overwrite a save that it can't read" {
+  tab = open_blank_tab()
+  tab.store(:local, "ceiling", "the roof is solid")
+  tab.visit("/")
+  expect tab.is_enabled("Stand by the Solid Roof")
+  expect tab.stored(:local, "ceiling") == "the roof is solid"
 }
