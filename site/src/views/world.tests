@@ -1,6 +1,9 @@
+import json
 import test_tabs { BrowserTab, css, wait }
 import ../helpers { open_game }
+import ../rules/fixtures { road_to }
 import ../rules/game { Decision }
+import ../rules/save { Save }
 
 with test_tabs
 
@@ -120,4 +123,28 @@ test "the drill is drawn at each season's depth, above any district" {
     tab.click("Stand by the Solid Roof")
     tab.click(css(".bulletin .primary"))
   }
+}
+
+// Has another tab leave this game in the storage, while this one is hidden and draws no frames.
+fn come_back_to(tab: BrowserTab, save: Save) {
+  tab.hide()
+  tab.store(:local, "ceiling", json.encode(save))
+  tab.show()
+}
+
+// Whether the top of the fence's middle picket is drawn, above a probe that has come to rest.
+fn has_fence_at(tab: BrowserTab, across: F64) -> Bool {
+  box = tab.bounding_box(canvas)
+  color = tab.color_at(canvas, box.width * across, box.height * 0.46 + 30.0 * box.width / 600.0)
+  (color.r, color.g, color.b) == (223, 232, 238)
+}
+
+test "one game's fence isn't drawn around the next game's trophy" {
+  tab = open_game(road_to(:fence))
+  wait(15s)
+  expect has_fence_at(tab, 5.0 / 6.0)
+  come_back_to(tab, Save(7, decisions: List.filled(10, :endorse(:worm))))
+  wait(15s)
+  expect tab.texts(css(".bulletin h2")) == ["The Trophy"]
+  expect not has_fence_at(tab, 1.0 / 6.0)
 }
