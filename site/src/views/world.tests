@@ -1,7 +1,7 @@
 import json
-import test_tabs { BrowserTab, css, wait }
+import test_tabs { BrowserTab, TestColor, css, wait }
 import ../helpers { open_game }
-import ../rules/fixtures { road_to }
+import ../rules/fixtures { road_to, road_to_every_fact }
 import ../rules/game { Decision }
 import ../rules/save { Save }
 
@@ -147,4 +147,31 @@ test "one game's fence isn't drawn around the next game's trophy" {
   wait(15s)
   expect tab.texts(css(".bulletin h2")) == ["The Trophy"]
   expect not has_fence_at(tab, 1.0 / 6.0)
+}
+
+// The colors down the line of a drill above the Farms, and across the sea where it comes to rest.
+fn cross_section(tab: BrowserTab) -> List<TestColor> {
+  box = tab.bounding_box(canvas)
+  down = List.filled_by(30, at => (box.width / 6.0, box.height * F64(at) / 30.0))
+  across = List.filled_by(30, at => (box.width * F64(at) / 90.0, box.height * 0.46 + 40.0))
+  (down + across).map(((x, y)) => tab.color_at(canvas, x, y))
+}
+
+test "a game is drawn the same, whatever game the tab had before" {
+  set_time_limit(120s)
+  earlier = each(road_to(:hello), road_to(:fence), road_to_every_fact)
+
+  // A new game is looked at while it's still moving, and the Day once it has come to rest.
+  (seasons, delay) = each((0, 1s), (10, 15s))
+  decisions = List.filled(seasons, Decision.endorse(:crack))
+  fresh = open_game(decisions, seed: 7)
+  wait(delay)
+  expected = cross_section(fresh)
+  fresh.close()
+
+  tab = open_game(earlier)
+  wait(5s)
+  come_back_to(tab, Save(7, decisions: decisions))
+  wait(delay)
+  expect cross_section(tab) == expected
 }
