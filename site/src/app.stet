@@ -8,7 +8,7 @@ import ./views/world { World }
 
 view Page() {
   <main class="game light">
-    <World/>
+    <World key={state.seed}/>
     <div class="desk">
       <Masthead/>
       <Bulletin/>
