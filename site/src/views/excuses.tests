@@ -56,3 +56,12 @@ test "excuses for the latest news are offered first" {
     "Explains: a hum",
   ]
 }
+
+test "a theory with a conflict, whose excuses for it are spent, isn't said to need none" {
+  // The kettle and the fever are the only excuses for warm ice, and the scarf overrules both.
+  patches: List<Excuse> = [:kettle, :dead, :office, :fever, :scarf]
+  tab = open_game([:run(:pulse)] + patches.map(excuse => :patch(:worm, excuse)))
+  tab.click(css(".cover.school-worm"))
+  expect tab.has_text(css("figcaption"), "1 open")
+  expect tab.texts(css(".choices button:disabled")) == ["No excuses left"]
+}
