@@ -87,7 +87,7 @@ view Statement(school: School, idea: Idea) {
 view Choices(school: School) {
   var is_picking = false
   live is_closed = state.game.stage is not :deciding
-  live has_excuses = not @academy.theory(school).excuses(@academy.findings()).is_empty()
+  live recourse = @academy.theory(school).recourse(@academy.findings())
 
   // Another tab may make the season's decision while the excuses are open.
   task close_picker {
@@ -97,8 +97,11 @@ view Choices(school: School) {
   }
 
   <div class="row choices">
-    <button disabled={@is_closed or not @has_excuses} on.click={@is_picking = true}>
-      if @has_excuses { "Attach an excuse" } else { "Nothing to excuse" }
+    <button disabled={@is_closed or @recourse != :on_offer} on.click={@is_picking = true}>
+      match @recourse {
+        :needless => "Nothing to excuse"
+        :on_offer => "Attach an excuse"
+      }
     </button>
     <button class="primary" disabled={@is_closed} on.click={state.decide(:endorse(school))}>
       if school == @academy.endorsed {
