@@ -101,13 +101,15 @@ pub fn Theory.excuses(self, facts: [Finding]) -> List<Excuse> {
   Excuse.all.filter(excuse => @can_attach(excuse, facts))
 }
 
-pub type Recourse = needless | on_offer
+// A theory's excuses are spent if it has had every one that would explain what it can't.
+pub type Recourse = needless | on_offer | spent
 
 pub fn Theory.recourse(self, facts: [Finding]) -> Recourse {
   claim (result == :needless) == every fact in facts { @predicts(fact) }
   claim (result == :on_offer) == any excuse: Excuse { @can_attach(excuse, facts) }
 
-  if @excuses(facts).is_empty() { :needless } else { :on_offer }
+  if facts.all(fact => @predicts(fact)) { return :needless }
+  if @excuses(facts).is_empty() { :spent } else { :on_offer }
 }
 
 // All that a scholar needs to know about a theory in order to weigh it.

@@ -24,7 +24,7 @@ pub view Help(on.close) {
       </li>
       <li>
         <b>"Attach an excuse"</b>
-        " to any theory that can't explain a fact. It overrules older predictions and adds its own, which may change what the theory expects of the Day."
+        " to any theory that can't explain a fact. It overrules older predictions and adds its own, which may change what the theory expects of the Day. A theory can use each excuse only once."
       </li>
       <li>
         <b>"Pay for a test,"</b>

@@ -101,6 +101,7 @@ view Choices(school: School) {
       match @recourse {
         :needless => "Nothing to excuse"
         :on_offer => "Attach an excuse"
+        :spent => "No excuses left"
       }
     </button>
     <button class="primary" disabled={@is_closed} on.click={state.decide(:endorse(school))}>
