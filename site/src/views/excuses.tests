@@ -1,5 +1,6 @@
 import test_tabs { css }
 import ../helpers { open_game }
+import ../rules/fixtures { road_to_every_fact }
 
 with test_tabs
 
@@ -64,4 +65,12 @@ test "a theory with a conflict, whose excuses for it are spent, isn't said to ne
   tab.click(css(".cover.school-worm"))
   expect tab.has_text(css("figcaption"), "1 open")
   expect tab.texts(css(".choices button:disabled")) == ["No excuses left"]
+}
+
+test "an excuse isn't moved up for news that the theory already explains" {
+  // The key makes metal fall, which is season 9's news, but the Upstairs said so already.
+  tab = open_game(road_to_every_fact)
+  tab.click("Attach an excuse")
+  expect tab.texts(css(".offer .verdict-fits"))[..2]
+    == ["Explains: it answers drums", "Explains: loudest over the Docks"]
 }
