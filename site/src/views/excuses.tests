@@ -1,6 +1,6 @@
 import test_tabs { css }
 import ../helpers { open_game }
-import ../rules/fixtures { road_to_every_fact }
+import ../rules/fixtures { played, road_to_every_fact }
 
 with test_tabs
 
@@ -73,4 +73,21 @@ test "an excuse isn't moved up for news that the theory already explains" {
   tab.click("Attach an excuse")
   expect tab.texts(css(".offer .verdict-fits"))[..2]
     == ["Explains: it answers drums", "Explains: loudest over the Docks"]
+}
+
+test "every theory's excuses are in order of the latest fact that each says it explains" {
+  set_time_limit(120s)
+  decisions = road_to_every_fact[..each(4, 7, 9)].map(decision => decision)
+  facts = played(decisions).academy.findings()
+  tab = open_game(decisions)
+  for school in School.all {
+    tab.click(css(".cover.school-{school.name}"))
+    tab.click("Attach an excuse")
+    latest = tab.texts(css(".offer .verdict-fits")).map(
+      line => facts.find_last_where(fact => line.ends_with(" {fact.text}"))
+        else panic("an offer explains a fact")
+    )
+    expect latest == latest.sorted().reversed()
+    tab.click("Cancel")
+  }
 }
