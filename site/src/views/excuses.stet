@@ -10,9 +10,13 @@ import ./figures { Doodle }
 live academy = state.game.academy
 
 pub view ExcusePicker(school: School, on.close) {
-  // Excuses for the latest facts come first.
-  live excuses = @academy.theory(school).excuses(@academy.findings()).sorted_by(excuse => {
-    -(@academy.findings().find_last_where(fact => excuse.implies.has(fact)) else 0)
+  live theory = @academy.theory(school)
+  live facts = @academy.findings()
+
+  // Excuses for the latest unexplained facts come first.
+  live excuses = @theory.excuses(@facts).sorted_by(excuse => {
+    latest = @facts.find_last_where(fact => excuse.implies.has(fact) and not @theory.predicts(fact))
+    -(latest else panic("an excuse on offer explains a fact"))
   })
 
   <dialog.Dialog class="excuses" aria-label="Excuses" on.close={on.close()}>
