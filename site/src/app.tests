@@ -75,6 +75,18 @@ test "every paper fits a phone" {
   }
 }
 
+test "in a small window, every dialog opens with its heading in sight" {
+  (width, height) = each((360, 640), (740, 360))
+  tab = open_game(road_to_hello[..8].map(decision => decision))
+  tab.resize(width, height)
+  for button in ["How to play", "Attach an excuse", "New game"] {
+    tab.click(button)
+    (frame, heading) = (tab.bounding_box(css("dialog")), tab.bounding_box(css("dialog h2")))
+    expect 0.0 <= frame.y <= heading.y and heading.y + heading.height <= F64(height)
+    tab.press("escape")
+  }
+}
+
 test "nothing breaks under random clicks" {
   set_time_limit(120s)
   open_game().run_random_steps(60)
