@@ -5,7 +5,8 @@ import ../rules/game { foresight_prize, stipend }
 
 pub view Help(on.close) {
   <dialog.Dialog class="help" aria-label="How to play" on.close={on.close()}>
-    <h2>"How to play"</h2>
+    // The focus would otherwise go to the hint, and scroll a small window past the rules.
+    <h2 tabindex="-1" autofocus>"How to play"</h2>
     <p>
       "You lead the Academy. In {last_season} seasons the drill comes through, whatever anyone thinks. "
       "The ending depends on whether most of the city expects the right "
