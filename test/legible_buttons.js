@@ -1,0 +1,49 @@
+// Runs in the page for legible_buttons.py, and posts the contrast of each button that it comes to.
+
+// A full storage brings up the notice that a save has failed.
+Storage.prototype.setItem = () => { throw new DOMException("Full", "QuotaExceededError") }
+
+const pause = () => new Promise(resolve => setTimeout(resolve, 100))
+const labelOf = button => button.ariaLabel ?? button.textContent.trim()
+
+async function find(label) {
+  for (let tries = 0; tries < 600; tries++) {
+    const found = [...document.querySelectorAll("button")].find(button => labelOf(button) === label)
+    if (found) return found
+    await pause()
+  }
+  throw new Error(`No button says "${label}".`)
+}
+
+// Painting the colors over each other lets the browser read and blend them.
+function luminance(colors) {
+  const pen = new OffscreenCanvas(1, 1).getContext("2d")
+  for (const color of colors) {
+    pen.fillStyle = color
+    pen.fillRect(0, 0, 1, 1)
+  }
+  const [red, green, blue] = [...pen.getImageData(0, 0, 1, 1).data]
+    .map(byte => byte / 255)
+    .map(share => share <= 0.04045 ? share / 12.92 : ((share + 0.055) / 1.055) ** 2.4)
+  return 0.2126 * red + 0.7152 * green + 0.0722 * blue
+}
+
+function contrastOf(button) {
+  const behind = []
+  for (let element = button; element; element = element.parentElement) {
+    behind.unshift(getComputedStyle(element).backgroundColor)
+  }
+  const [ground, words] = [luminance(behind), luminance([...behind, getComputedStyle(button).color])]
+  return (Math.max(ground, words) + 0.05) / (Math.min(ground, words) + 0.05)
+}
+
+async function survey() {
+  const buttons = {}
+  ;(await find("Stand by the Solid Roof")).click()
+  buttons.Dismiss = contrastOf(await find("Dismiss"))
+  return { scheme: matchMedia("(prefers-color-scheme: dark)").matches ? "dark" : "light", buttons }
+}
+
+survey()
+  .catch(error => ({ error: error.message }))
+  .then(report => fetch("/report", { method: "POST", body: JSON.stringify(report) }))
