@@ -8,9 +8,9 @@ const labelOf = button => button.ariaLabel ?? button.textContent.trim()
 
 async function find(label) {
   for (let tries = 0; tries < 600; tries++) {
-    const found = [...document.querySelectorAll("button")].find(button => labelOf(button) === label)
-    if (found) return found
     await pause()
+    const found = [...document.querySelectorAll("button:enabled")].find(it => labelOf(it) === label)
+    if (found) return found
   }
   throw new Error(`No button says "${label}".`)
 }
@@ -29,6 +29,7 @@ function luminance(colors) {
 }
 
 function contrastOf(button) {
+  for (const transition of button.getAnimations()) transition.finish()
   const behind = []
   for (let element = button; element; element = element.parentElement) {
     behind.unshift(getComputedStyle(element).backgroundColor)
@@ -37,10 +38,22 @@ function contrastOf(button) {
   return (Math.max(ground, words) + 0.05) / (Math.min(ground, words) + 0.05)
 }
 
+// Between them, these presses open each dialog, the tests, a gazette and the Day.
+const presses = [
+  "How to play", "To the Academy", "New game", "Keep playing", "Attach an excuse", "Cancel", "Tests",
+  "Theories", ...Array(9).fill(["Stand by the Solid Roof", "Next season"]).flat(),
+  "Stand by the Solid Roof", "Wait for the Day", "Play again", "Dismiss",
+]
+
 async function survey() {
   const buttons = {}
-  ;(await find("Stand by the Solid Roof")).click()
-  buttons.Dismiss = contrastOf(await find("Dismiss"))
+  for (const label of presses) {
+    const next = await find(label)
+    for (const button of document.querySelectorAll("button:enabled")) {
+      buttons[labelOf(button)] = Math.min(contrastOf(button), buttons[labelOf(button)] ?? Infinity)
+    }
+    next.click()
+  }
   return { scheme: matchMedia("(prefers-color-scheme: dark)").matches ? "dark" : "light", buttons }
 }
 

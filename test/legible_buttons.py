@@ -75,7 +75,7 @@ url = f"http://127.0.0.1:{server.server_port}/"
 
 faint = [
     f"In {scheme} mode, {label!r} has a contrast of {contrast:.2f}."
-    for scheme in ["light"]
+    for scheme in ["light", "dark"]
     for label, contrast in measure(chromium, url, scheme).items()
     if contrast < LEAST_CONTRAST
 ]
