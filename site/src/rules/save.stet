@@ -53,15 +53,29 @@ pub fn Save.decide(edit self, decision: Decision) {
     identical(self, old self)
   }
 
+  claim @endings == old @endings
+
   if @game().refusal(decision) is not none { return }
   @decisions.push(decision)
   @is_reading = true
 }
 
 pub fn Save.go_on(edit self) {
+  claim @decisions == old @decisions and not @is_reading
+
+  // An ending is found by coming to the Day with it, and in no other way.
+  claim every ending: Ending {
+    @endings.has(ending)
+      == ((old @endings).has(ending) or (@game().stage is :over and outcome(@game()) == ending))
+  }
+
   @is_reading = false
   game = @game()
   if game.stage is :over and not @endings.has(outcome(game)) { @endings.push(outcome(game)) }
 }
 
-pub fn Save.start_over(edit self, seed: u32) { self = Save { seed, endings: @endings } }
+pub fn Save.start_over(edit self, seed: u32) {
+  claim @seed == seed and @decisions.is_empty() and @endings == old @endings
+
+  self = Save { seed, endings: @endings }
+}
