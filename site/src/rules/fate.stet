@@ -7,7 +7,13 @@ pub type Fate = untested | confirmed | refuted | excused | overruled
 pub fn Fate.of(consequence: Finding, theory: Theory, facts: [Finding]) -> Fate {
   // Whatever else has happened to it, a consequence that a fact contradicts is marked as one.
   claim (result is :refuted | :excused) == any fact in facts { fact.contradicts(consequence) }
-  claim if result == :confirmed { facts.has(consequence) and theory.predicts(consequence) }
+
+  // Any other is struck out just if the theory no longer predicts it, and else ticked just if it
+  // has been observed.
+  claim if result is :untested | :confirmed | :overruled {
+    (result == :overruled) == not theory.predicts(consequence)
+      and (result == :confirmed) == (facts.has(consequence) and theory.predicts(consequence))
+  }
 
   // It's called excused only if the theory has come to predict such a fact, and refuted only if
   // not.

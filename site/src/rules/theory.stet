@@ -70,7 +70,27 @@ pub fn Theory.clashes(self, fact: Finding) -> List<Idea> {
 
 // Each answer that the theory has given and the fact contradicts, oldest first.
 pub fn Theory.errors(self, fact: Finding) -> List<Finding> {
-  Set.of(@clashes(fact).filter_map(idea => idea.answer(fact.question))).keys()
+  claim every finding: Finding {
+    result.has(finding)
+      == (finding.contradicts(fact) and any idea in @ideas() { idea.implies().has(finding) })
+  }
+
+  answers = @clashes(fact).filter_map(idea => idea.answer(fact.question))
+  prove every finding in answers {
+    finding.contradicts(fact) and any idea in @ideas() { idea.implies().has(finding) }
+  }
+
+  prove every idea in @ideas() {
+    every finding in idea.implies() {
+      if finding.contradicts(fact) { answers.has(finding) }
+    }
+  } by {
+    prove if finding.contradicts(fact) {
+      @clashes(fact).has(idea) and idea.answer(fact.question) == finding
+    }
+  }
+
+  Set.of(answers).keys()
 }
 
 pub fn Theory.verdict(self, fact: Finding) -> Verdict {
@@ -98,6 +118,8 @@ pub fn Theory.can_attach(self, excuse: Excuse, facts: [Finding]) -> Bool {
 }
 
 pub fn Theory.excuses(self, facts: [Finding]) -> List<Excuse> {
+  claim every excuse: Excuse { result.has(excuse) == @can_attach(excuse, facts) }
+
   Excuse.all.filter(excuse => @can_attach(excuse, facts))
 }
 
