@@ -6,9 +6,9 @@ import ./debate
 import ./drill { Drill, Season, ice_meters, last_season }
 import ./findings { Finding, Question }
 import ./forecast { Forecast }
-import ./ideas { Excuse }
+import ./ideas { Excuse, Idea }
 import ./scholars { Pamphlet, Scholar }
-import ./theory { School }
+import ./theory { School, Theory }
 
 pub const first_purse = 3
 pub const stipend = 1
@@ -295,4 +295,33 @@ pub proof fn belief_moves_no_ice(one: Game, other: Game) {
   require one.drill == other.drill and one.season == other.season
   require (one.stage is :over) == (other.stage is :over)
   claim one.depth() == other.depth() and one.news() == other.news()
+}
+
+// The two dearest tests keep their promise: a theory that predicts the result knows where to wait,
+// or how to say hello.
+pub proof fn the_dearest_tests_teach_the_truth(theory: Theory, drill: Drill) {
+  claim if theory.predicts(drill.answer(Trial.survey.question)) {
+    Forecast.of(theory).place == drill.site
+  }
+
+  claim if theory.predicts(drill.answer(Trial.hail.question)) {
+    Forecast.of(theory).greeting == drill.listens_for
+  }
+
+  follows_along(theory, drill.site.bearing, drill.site.finding)
+  follows_along(theory, drill.listens_for.reply, drill.listens_for.finding)
+}
+
+// Every idea that gives the sign draws the moral, and none denies the moral without denying the
+// sign.
+proof fn follows_along(theory: Theory, sign: Finding, moral: Finding) {
+  require every idea: Idea {
+    if idea.implies().has(sign) { idea.implies().has(moral) }
+  }
+
+  require every idea: Idea {
+    if idea.contradicts(moral) { idea.contradicts(sign) }
+  }
+
+  claim if theory.predicts(sign) { theory.predicts(moral) }
 }
