@@ -84,10 +84,6 @@ pub fn Theory.errors(self, fact: Finding) -> List<Finding> {
     every finding in idea.implies() {
       if finding.contradicts(fact) { answers.has(finding) }
     }
-  } by {
-    prove if finding.contradicts(fact) {
-      @clashes(fact).has(idea) and idea.answer(fact.question) == finding
-    }
   }
 
   Set.of(answers).keys()
