@@ -12,33 +12,54 @@ they mean to hail it. Each game has a new drill, and is saved in the browser as 
 
 It's written in Stet, whose pages are experimental. It has only been tried in Chromium.
 
-    stet run --watch    # serves it at http://127.0.0.1:8080, and needs Node 22.15 or later
-    stet prove          # proves the claims
-    stet test           # runs the tests, some of them in Chromium
-    stet release        # writes the site to site/dist
+    stet run --watch     # serves it at http://127.0.0.1:8080, and needs Node 22.15 or later
+    stet prove           # proves the claims
+    stet test --scripts  # runs the tests, some of them in Chromium, and one in Python
+    stet release         # writes the site to site/dist
+
+## Questions for the owner
+
+The brief doesn't settle these, so they stand as they were built.
+- **Should every drill be about as easy to win?** The tests' first-choice plan wins 55% of a sample
+  above the Farms and 59% above the Docks, but 20% above Old Town. Each drill can be won by someone
+  who knows it beforehand, and nothing shows that it can be without that.
+- **Should a finished game keep its ending when the rules change?** It's replayed under today's
+  rules, so it may reopen on an ending that isn't among the "Endings found". The save could hold the
+  ending instead, though the city around it would still be today's.
+- **Should a theory be able to use an excuse again?** It can't, so once all the excuses for a fact
+  have been overruled, that conflict is open for good.
+- **Should an ending's story allow for the minority?** "The Wrong Door" says that nobody has thought
+  to wait at the right place, even when five of the nineteen have.
+- **Should the player be told of a save that can't be read?** They get a new game with no endings
+  found, and no message. The old text is kept, and moves to `ceiling.unread` at their first step.
+  Until that step, the new game isn't saved.
 
 ## The rules that it keeps
 
 The proofs are about the code in site/src/rules, and about calls that return. They say nothing of
-what's drawn, and take the tables of claims, excuses, weights and prices as given. No rule relies on
-a check at run time.
+what's drawn, and take the tables of claims, excuses, weights, prices and the drill's answers as
+given. No rule relies on a check at run time.
 
 **A theory's predictions follow from its listed claims and patches.**
 - Proved: a theory is its school's claims and then its patches, in the order that they were attached.
   Each prediction comes from the last of those that speaks on the question, and a theory is silent
   only if none does. A new patch changes no other theory. What a theory expects of the Day is what
   it predicts.
-- Only tested: that the excuses on offer are those that would be accepted, that a theory's page lists
-  its ideas in that order, and that the gazette lists only those of an excuse's predictions that
-  still stand after the debate.
+- Proved: a consequence that no fact contradicts counts as overruled exactly when the theory no longer
+  predicts it. The excuses on offer are just those that could be attached, and a theory has nothing to
+  excuse exactly when it predicts every fact. One that predicts what the ear trumpets or the signals
+  found expects the right place, or the right signal.
+- Only tested: that the page shows all this, with a theory's ideas in that order and the excuses for
+  the latest facts first, and that the gazette lists only those of an excuse's predictions that still
+  stand after the debate.
 
 **Every conflict with an observation stays visible.**
 - Proved: each season's news is recorded, and so is each test's result. A fact is marked against a
   theory exactly when it contradicts one of its claims or patches. A patch may turn that mark from
-  "conflict" to "excused", but it stays for the rest of the game. No fact, patch or pamphlet is ever
-  withdrawn.
-- Only tested: that the ledger, the theory's page and its diagram show those marks. All three are
-  read back for all five theories, in one game that has all sixteen facts.
+  "conflict" to "excused", but it stays for the rest of the game. The wrong answers listed with it are
+  just those that the theory has given. No fact, patch or pamphlet is ever withdrawn.
+- Only tested: that the ledger, the Tests paper, the theory's page and its diagram show those marks.
+  All four are read back for all five theories, in one game that has all sixteen facts.
 
 **Scholars change sides by weighing unexplained facts, patches and their own published words.**
 - Proved: a scholar's doubt about a theory counts every recorded fact that it gets wrong twice, and
@@ -50,14 +71,15 @@ a check at run time.
   minutes name just those who moved. Scholars add at most one patch a season, to a theory of their
   own that isn't the endorsed one.
 - Only tested, against a plain model: whether a scholar patches, who does and with what, which of
-  two equal rivals a scholar joins, and who insults whom.
+  two equal rivals a scholar joins, who insults whom, and that a debate prints nothing else.
 
 **The drill's true progress never depends on what anyone believes.**
 - Proved: the seed settles the drill, nothing in a game changes it, and only starting again changes a
   save's seed. Two games with one drill have the same depth and the same news in the same season. No
   decision moves the drill or the calendar, and the probe is through after the tenth season. Every
   recorded fact is true of the drill.
-- Only tested: the depth of each season, and that the picture shows the drill there.
+- Only tested: the depth of each season, that the picture shows the drill there and keeps nothing of
+  an earlier game, and that a first game is saved as it opens, so that a reload keeps its drill.
 
 **The ending depends on what everyone expects.**
 - Proved: an answer is agreed exactly when ten or more of the twelve wards and seven scholars give it.
@@ -85,10 +107,12 @@ their place.
   endorsement then moves the seal and is signed by the theory's followers, an excuse is attached, or
   a test costs its price and records its result. A refused decision changes nothing. Each new season
   pays 1 pearl, or 3 if the endorsed theory foresaw its news.
-- Proved: a save adds each accepted decision and no other, and drops none until you start again. No
-  step of play loses an ending that was found.
+- Proved: a save adds each accepted decision and no other, and drops none until you start again,
+  which drops them all. An ending is found just by going on to the Day with it, and no step of play
+  loses one.
 - Only tested: that a save replays to the game that was played, the browser's storage, second tabs,
-  double clicks and the phone layout. The sound's switch is tested, but not what it sounds like.
+  double clicks, the phone layout and the buttons' contrast. The sound's switch is tested, but not
+  what it sounds like.
 
 ## What was decided
 
@@ -101,8 +125,8 @@ The brief leaves these open.
   but never the endorsed one.
 - A ward keeps the expectation that it was built for, while a scholar's follows their theory. A ward
   expects "something else" even if only the place or the signal differs.
-- A saved game is replayed under today's rules, so a finished one may reopen on a different ending.
-  The endings found are those that were played to, and reopening neither adds nor removes one.
+- The endings found are those that were played to, and reopening a game neither adds nor removes one.
+- A press in a tab that has missed another tab's play does nothing but bring it up to date.
 
 ## The code
 
