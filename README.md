@@ -17,23 +17,6 @@ It's written in Stet, whose pages are experimental. It has only been tried in Ch
     stet test --scripts  # runs the tests, some of them in Chromium, and one in Python
     stet release         # writes the site to site/dist
 
-## Questions for the owner
-
-The brief doesn't settle these, so they stand as they were built.
-- **Should every drill be about as easy to win?** The tests' first-choice plan wins 55% of a sample
-  above the Farms and 59% above the Docks, but 20% above Old Town. Each drill can be won by someone
-  who knows it beforehand, and nothing shows that it can be without that.
-- **Should a finished game keep its ending when the rules change?** It's replayed under today's
-  rules, so it may reopen on an ending that isn't among the "Endings found". The save could hold the
-  ending instead, though the city around it would still be today's.
-- **Should a theory be able to use an excuse again?** It can't, so once all the excuses for a fact
-  have been overruled, that conflict is open for good.
-- **Should an ending's story allow for the minority?** "The Wrong Door" says that nobody has thought
-  to wait at the right place, even when five of the nineteen have.
-- **Should the player be told of a save that can't be read?** They get a new game with no endings
-  found, and no message. The old text is kept, and moves to `ceiling.unread` at their first step.
-  Until that step, the new game isn't saved.
-
 ## The rules that it keeps
 
 The proofs are about the code in site/src/rules, and about calls that return. They say nothing of
@@ -126,7 +109,16 @@ The brief leaves these open.
 - A ward keeps the expectation that it was built for, while a scholar's follows their theory. A ward
   expects "something else" even if only the place or the signal differs.
 - The endings found are those that were played to, and reopening a game neither adds nor removes one.
+- A finished game is replayed under today's rules. If it reopens on another ending, that ending is
+  shown, and isn't added to those found.
+- Drills may differ in difficulty, so long as each can be won. That's only shown for a player who
+  knows the drill.
+- A theory can use each excuse once. A conflict that's open for good is a reason to abandon it.
 - A press in a tab that has missed another tab's play does nothing but bring it up to date.
+- A save that can't be read gives a new game, and a notice that stays until it's dismissed or the
+  player takes a step. Nothing is written until that step, which moves the old text to
+  `ceiling.unread`.
+- On a phone, the ledger needs no sideways scrolling, and the city stays in sight with the gazette.
 
 ## The code
 
