@@ -83,3 +83,10 @@ pub fn road_to(ending: Ending) -> List<Decision> {
     :footnote => road_of(:upstairs, List.filled(7, Decision.endorse(:crack)))
   }
 }
+
+// These decisions bring nine voices to the Docks, which is one too few.
+pub const road_to_one_short: List<Decision> = [
+  :endorse(:roof), :patch(:roof, :wheels), :endorse(:roof), :patch(:upstairs, :kettle),
+  :run(:pulse), :run(:survey), :endorse(:upstairs), :patch(:upstairs, :anchor), :run(:gong),
+  :patch(:worm, :attics),
+]

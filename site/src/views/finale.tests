@@ -1,6 +1,6 @@
 import test_tabs { css, wait }
 import ../helpers { open_game }
-import ../rules/fixtures { road_to, road_to_hello }
+import ../rules/fixtures { road_to, road_to_hello, road_to_one_short }
 
 with test_tabs
 
@@ -43,4 +43,27 @@ test "every ending is told and drawn" {
   wait(2s)
   expect tab.texts(css(".bulletin h2")) == [ending.title]
   expect tab.has_text(css(".story"), "the Docks")
+}
+
+test "The Wrong Door says how many waited at the right place" {
+  tab = open_game(road_to_one_short)
+  expect tab.texts(css(".bulletin h2")) == ["The Wrong Door"]
+  expect tab.texts(css(".agreed")) == ["a visitor 11"]
+  expect tab.texts(css(".count-place li.for-docks")) == ["the Docks 9"]
+  expect tab.has_text(
+    css(".story"),
+    "above the Docks, where only nine have thought to wait, which is too few to be noticed, and shines",
+  )
+  expect tab.texts(css(".log")) == [
+    "Mission log: Water, as hoped. One oddly rectangular rock. Something that looks like cake, far off.",
+  ]
+}
+
+test "The Wrong Door says that nobody waited, if nobody did" {
+  tab = open_game(List.filled(10, :endorse(:upstairs)))
+  expect tab.texts(css(".bulletin h2")) == ["The Wrong Door"]
+  expect tab.count(css(".count-place li.for-docks")) == 0
+  expect tab.texts(css(".story")) == [
+    "The guest houses are aired and the cake is iced. The visitor comes through above the Docks, where nobody has thought to wait, and shines its lamp for a while on the back of a shed. The Academy concludes that there is somebody upstairs, and that they are very rude.",
+  ]
 }
