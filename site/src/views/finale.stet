@@ -7,7 +7,7 @@ import ../words/endings { epilogue_of }
 pub view Finale() {
   live drill = state.game.drill
   live ending = outcome(state.game)
-  live epilogue = epilogue_of(@ending, @drill.site)
+  live epilogue = epilogue_of(state.game)
   live consensus = Consensus.of(voices(state.game))
 
   <p class="kicker">"The probe comes through"</p>

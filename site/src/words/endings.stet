@@ -1,12 +1,12 @@
 // The story of each ending, as it was told below the ice and as it was logged above.
-import ../rules/ending { Ending }
-import ../rules/forecast { District }
+import ../rules/ending { Ending, outcome }
+import ../rules/game { Game }
 
 pub data Epilogue { story: Text, log: Text }
 
-pub fn epilogue_of(ending: Ending, site: District) -> Epilogue {
-  (story, log) = wording(ending)
-  Epilogue { story: story.replace("SITE", site.text), log }
+pub fn epilogue_of(game: Game) -> Epilogue {
+  (story, log) = wording(outcome(game))
+  Epilogue { story: story.replace("SITE", game.drill.site.text), log }
 }
 
 table wording(ending: Ending) -> (Str, Str) {
