@@ -28,6 +28,15 @@ pub fn voices(game: Game) -> List<Forecast> {
   game.city.wards.map(ward => ward) + scholars
 }
 
+// How many voices expect the place, whatever they expect to come there.
+pub fn voices_for(game: Game, place: District) -> Int {
+  claim result == support(game, place.finding)
+
+  everyone = voices(game)
+  proof count_same(everyone, voice => voice.place == place, voice => expects(voice, place.finding))
+  everyone.count(voice => voice.place == place)
+}
+
 // What most voices agree on. A part is none if no answer has a majority.
 pub data Consensus { arrival: Arrival?, place: District?, greeting: Signal? }
 

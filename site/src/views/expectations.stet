@@ -1,5 +1,5 @@
 // The count of what everyone expects, which is what decides the ending.
-import ../rules/ending { voices }
+import ../rules/ending { voices, voices_for }
 import ../rules/findings { Question }
 import ../rules/forecast { Arrival, District, Signal }
 import ../state
@@ -17,7 +17,7 @@ live arrivals = Arrival.all.map(arrival => Share {
 live places = District.all.map(district => Share {
   name: district.name,
   label: district.text,
-  count: @everyone.count(voice => voice.place == district),
+  count: voices_for(state.game, district),
 })
 
 live greetings = Signal.all.map(signal => Share {

@@ -1,18 +1,37 @@
 // The story of each ending, as it was told below the ice and as it was logged above.
-import ../rules/ending { Ending, outcome }
+import ../rules/ending { Ending, outcome, voices_for }
 import ../rules/game { Game }
 
 pub data Epilogue { story: Text, log: Text }
 
 pub fn epilogue_of(game: Game) -> Epilogue {
-  (story, log) = wording(outcome(game))
-  Epilogue { story: story.replace("SITE", game.drill.site.text), log }
+  (ending, site) = (outcome(game), game.drill.site)
+  (template, log) = wording(ending)
+  var story = template.replace("SITE", site.text)
+  if ending == :wrong_door {
+    story = story.replace("WAITING", waiting_text(voices_for(game, site)))
+  }
+
+  Epilogue { story, log }
+}
+
+const number_words: [Str; 9] = [
+  "one", "two", "three", "four", "five", "six", "seven", "eight", "nine",
+]
+
+fn waiting_text(voices: Int) -> Text {
+  // Ten would have agreed on the place, and brought another ending.
+  proved require 0 <= voices <= 9
+
+  if voices == 0 { return "nobody has thought to wait" }
+  verb = if voices == 1 { "has" } else { "have" }
+  "only {number_words[voices - 1]} {verb} thought to wait, which is too few to be noticed"
 }
 
 table wording(ending: Ending) -> (Str, Str) {
   :hello      => ("The ice opens above SITE, and the whole city is there, with a spare room made up. Something small and bright comes down on a string. You signal once. It signals once. You signal twice. There is a long pause, while somebody a very great way off drops a cup of coffee. By morning, every scholar has always said so.", "It answered. It counted. There is bunting. Wake everyone.")
   :reception  => ("The ice opens above SITE, exactly where the chairs are. The visitor is welcomed in a speech of eleven hours, by means that it has no way to notice. It hangs there politely until its battery runs down, and is remembered as a wonderful listener.", "Many organisms, sitting in rows. No response to our signals. Possibly a kind of coral.")
-  :wrong_door => ("The guest houses are aired and the cake is iced. The visitor comes through above SITE, where nobody has thought to wait, and shines its lamp for a while on the back of a shed. The Academy concludes that there is somebody upstairs, and that they are very rude.", "Water, as hoped. One oddly rectangular rock. Something that looks like cake, far off.")
+  :wrong_door => ("The guest houses are aired and the cake is iced. The visitor comes through above SITE, where WAITING, and shines its lamp for a while on the back of a shed. The Academy concludes that there is somebody upstairs, and that they are very rude.", "Water, as hoped. One oddly rectangular rock. Something that looks like cake, far off.")
   :trophy     => ("The beast puts its nose through above SITE, and meets every harpoon in the city. It is over in a moment. It proves to be inedible, and now hangs in the Academy's dining hall. Nobody likes to mention that its tail is still being tugged.", "Signal lost four seconds after breakthrough. Last frame shows something pointed. Requesting a larger drill.")
   :rear_guard => ("The army waits, facing gallantly in several directions. The beast comes through above SITE, looks at the backs of their heads, takes a little water and goes to sleep. A medal is struck for having frightened it.", "Life confirmed. It appears to be armed, and shy.")
   :idol       => ("The choirs are in place above SITE when the god descends. It is smaller than was thought, and has a serial number, which becomes the first line of the creed. Within a week it has been so thickly gilded that it can no longer see.", "Life confirmed. Camera obscured by offerings. The ethics board would like a word.")

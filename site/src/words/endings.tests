@@ -39,3 +39,12 @@ test "a story's number for a place is the count's, and only The Wrong Door gives
     }
   }
 }
+
+test "any number that is too few is told in good grammar" {
+  expect waiting_text(0) == "nobody has thought to wait"
+  expect waiting_text(1) == "only one has thought to wait, which is too few to be noticed"
+  for count in 2..=9 {
+    expect waiting_text(count)
+      == "only {numbers[count]} have thought to wait, which is too few to be noticed"
+  }
+}
