@@ -1,5 +1,6 @@
 import test_tabs { BrowserTab, css }
 import ../helpers { open_game }
+import ../rules/fixtures { road_to_hello }
 
 with test_tabs
 
@@ -108,4 +109,32 @@ test "the builders have nothing to do while every ward is ready for the Solid Ro
       "The builders have nothing to do, since every ward is ready.",
       "nothing 14, a collapse 2, a beast 1, a god 1, a visitor 1",
     )
+}
+
+test "a ward that had guest houses already is reported apart from one that builds them" {
+  tab = open_game(road_to_hello[..8].map(decision => decision))
+  tab.click("Attach an excuse")
+  tab.click("The Neighbor keeps office hours.")
+  expect tab.texts(css(".works")) == [
+    "Heeding the Upstairs, 1 ward builds guest houses. Heeding the Upstairs, 1 ward that already had guest houses has taken up the Docks and drums.",
+  ]
+}
+
+test "no ward is said to build in a season that moves only the place and the signal" {
+  tab = open_game(road_to_hello[..9].map(decision => decision))
+  expect tab.texts(css(".agreed")) == ["a visitor 16", "the Docks 14", "drums 11"]
+  tab.click("Attach an excuse")
+  tab.click("The Neighbor has put the kettle on.")
+  expect tab.texts(css(".agreed")) == ["a visitor 16", "the Docks 16", "drums 13"]
+  expect tab.texts(css(".works")) == [
+    "Heeding the Upstairs, 2 wards that already had guest houses have taken up the Docks and drums.",
+  ]
+}
+
+test "a ward that keeps its harpoon towers and loses its place is said to give it up" {
+  tab = open_game(List.filled(5, :endorse(:worm)))
+  tab.click("Stand by the Worm")
+  expect tab.texts(css(".works")) == [
+    "Heeding the Worm, 2 wards build harpoon towers. Heeding the Great Crack, 1 ward that already had harpoon towers has given up the Farms.",
+  ]
 }
