@@ -1,6 +1,6 @@
 import ../rules/drill { Drill, Season, last_season }
 import ../rules/ending { voices }
-import ../rules/fixtures { played }
+import ../rules/fixtures { Whim, decision_for, played }
 import ../rules/forecast { Forecast }
 import ../rules/scholars { Doubt }
 import ../rules/theory { School }
@@ -71,37 +71,88 @@ test "the first season's building is the same in any new game" (seed: u32) {
     == ("The builders have nothing to do, since every ward is ready.", [14, 2, 1, 1, 1])
 }
 
-// How many wards the builders' line says have built for the school.
-fn announced(line: Str, school: School) -> Int {
-  (_, some(rest)) = line.cut_text("Heeding {name_of(school)}, ") else return 0
-  rest.cut(' ').0.to_int() else panic("a number of wards should follow")
+// All that the builders' line says of one ward. It either builds its building, or had it already.
+data Account {
+  forecast: Forecast,
+  is_building: Bool,
+  building: Text,
+  taken_up: List<Text> = [],
+  given_up: List<Text> = [],
 }
 
-test "the wards that change in a season are those that the builders' line announces" (
+const places_and_signals: List<Text> = ["the Farms", "Old Town", "the Docks", "lamps", "drums"]
+
+fn named_in(text: Str) -> List<Text> { places_and_signals.filter(name => text.contains(name)) }
+
+// Reads the line as a player would, with an account for each ward that it reports.
+fn accounts_in(line: Str, academy: Academy) -> List<Account> {
+  var accounts = List<Account>()
+  for sentence in line.split_text("Heeding ").list()[1..] {
+    (adviser, some(rest)) = sentence.cut_text(", ") else panic("a theory should be named")
+    school =
+      School.all.first_where(school => name_of(school) == adviser) else panic("no such theory")
+    wards = rest.cut(' ').0.to_int() else panic("a number of wards should follow")
+    (gains, losses) = rest.cut_text("given up")
+    account = Account {
+      forecast: academy.forecast(school),
+      is_building: rest.contains("build"),
+      building: Arrival.all
+        .map(arrival => building_for(arrival))
+        .filter(it => rest.contains(it))
+        .join(", "),
+      taken_up: named_in(gains.cut_text("taken up").1 else ""),
+      given_up: named_in(losses else ""),
+    }
+
+    accounts += List.filled(wards, account)
+  }
+
+  accounts
+}
+
+fn true_account(before: Forecast, after: Forecast) -> Account {
+  var account = Account {
+    forecast: after,
+    is_building: before.arrival != after.arrival,
+    building: building_for(after.arrival),
+  }
+
+  if account.is_building { return account }
+  for (was, now) in [
+    (before.place?.text, after.place?.text),
+    (before.greeting?.name, after.greeting?.name),
+  ] {
+    if was == now { continue }
+    if now is some(name) {
+      account.taken_up.push(name)
+    } else {
+      account.given_up += named_in(was else "")
+    }
+  }
+
+  account
+}
+
+test "the builders' line tells of each ward that changes, once, and just how it changed" (
   seed: u32,
-  decisions: [Decision; last_season],
+  whims: [Whim; last_season],
 ) {
   set_time_limit(120s)
   var game = Game(Drill.from_seed(seed))
-  for decision in decisions {
+  for whim in whims {
     before = copy game.city.wards
-    game.decide(
-      if game.refusal(decision) is none { decision } else { :endorse(game.academy.endorsed) }
-    )
-    line = builders_line(game)
-    promised = School.all.flat_map(
-      school => List.filled(announced(line, school), game.academy.forecast(school))
-    )
+    game.decide(decision_for(whim, game))
+    told = accounts_in(builders_line(game), game.academy)
 
     game.go_on()
-    var built = List<Forecast>()
+    var changes = List<Account>()
     for ward, forecast in game.city.wards {
-      if forecast != before[ward] { built.push(forecast) }
+      if forecast != before[ward] { changes.push(true_account(before[ward], forecast)) }
     }
 
-    expect built.size == promised.size
-    for forecast in built {
-      expect built.count(it => it == forecast) == promised.count(it => it == forecast)
+    expect told.size == changes.size
+    for change in changes {
+      expect (change, told.count(it => it == change)) == (change, changes.count(it => it == change))
     }
   }
 }
