@@ -1,6 +1,7 @@
 // A game is ten seasons. In each, an observation arrives, the player makes one decision, the
 // scholars debate, and the city builds.
 import ./academy { Academy, Defection, Fact, Patch }
+import ./alteration { Alteration }
 import ./city { City, Ward, ward_count }
 import ./debate
 import ./drill { Drill, Season, ice_meters, last_season }
@@ -26,8 +27,8 @@ pub table Trial | question: Question | price: Size | title: Str {
 pub type Decision = endorse(School) | patch(School, Excuse) | run(Trial)
 pub type Refusal = not_now | needless_excuse | already_known | too_dear
 
-// A ward that was rebuilt, and the school whose advice it took.
-pub data Work { ward: Ward, school: School }
+// A ward that was rebuilt, the school whose advice it took, and what that changed.
+pub data Work { ward: Ward, school: School, alteration: Alteration }
 
 // What came of a season's decision.
 pub data Minutes { decision: Decision, defections: List<Defection>, works: List<Work> }
@@ -72,7 +73,7 @@ spec fn news_up_to(drill: Drill, season: Season) -> List<Fact> {
 }
 
 // Each work is on a different ward, which expected something else before and now expects what its
-// school does. No other ward has changed.
+// school does, and it says how the two differ. No other ward has changed.
 spec fn is_true_account(works: [Work], before: City, after: City, academy: Academy) -> Bool {
   are_different = every later in 0..works.size {
     every earlier in 0..later { works[earlier].ward != works[later].ward }
@@ -81,6 +82,7 @@ spec fn is_true_account(works: [Work], before: City, after: City, academy: Acade
   are_built = every work in works {
     after.wards[work.ward] == academy.forecast(work.school)
       and before.wards[work.ward] != after.wards[work.ward]
+      and work.alteration == Alteration.of(before.wards[work.ward], after.wards[work.ward])
   }
 
   are_all = every ward in 0..ward_count {
@@ -239,6 +241,7 @@ fn prepare(edit city: City, academy: Academy, is_proclaimed: Bool) -> List<Work>
 
   var advisers: List<School> = [academy.largest_school(), academy.endorsed]
   if is_proclaimed { advisers.push(academy.endorsed) }
+  before = copy city.wards
   var works = List<Work>()
   for job, school in advisers {
     invariant is_true_account(works, old city, city, academy)
@@ -246,7 +249,7 @@ fn prepare(edit city: City, academy: Academy, is_proclaimed: Bool) -> List<Work>
 
     rebuilt = works.map(work => work.ward)
     ward = city.prepare(academy.forecast(school), spared: rebuilt) else continue
-    works.push(Work { ward, school })
+    works.push(Work { ward, school, alteration: Alteration.of(before[ward], city.wards[ward]) })
   }
 
   works

@@ -42,7 +42,10 @@ test "an endorsement rebuilds two wards, and then the largest school and the Aca
   game.decide(:run(:bait))
   :adjourned(minutes) = game.stage else panic("the season should be over")
   expect game.academy.followers(:crack).size == 4
-  expect minutes.works == [Work { ward: 9, school: :crack }, Work { ward: 6, school: :worm }]
+  expect minutes.works == [
+    Work { ward: 9, school: :crack, alteration: :new_building },
+    Work { ward: 6, school: :worm, alteration: :new_building },
+  ]
 }
 
 test "the builders agree with a plain queue of wards" (
@@ -62,8 +65,9 @@ test "the builders agree with a plain queue of wards" (
       at = queue.find_where(
         ward => wards[ward] != forecast and works.all(work => work.ward != ward)
       ) else continue
+      alteration = Alteration.of(wards[queue[at]], forecast)
       wards[queue[at]] = forecast
-      works.push(Work { ward: queue[at], school })
+      works.push(Work { ward: queue[at], school, alteration })
       queue = queue[at + 1..] + queue[..at + 1]
     }
 

@@ -85,7 +85,7 @@ test "an endorsement's extra job is dropped if only this season's temples are le
   tab.click("Stand by the Worm")
   expect line_and_count(tab)
     == (
-      "Heeding the Singer, 1 ward builds temples. Heeding the Worm, 1 ward builds harpoon towers.",
+      "Heeding the Singer, 1 ward builds temples. Heeding the Worm, 1 ward that already had harpoon towers has taken up the Farms.",
       "a beast 14, a god 5",
     )
 }

@@ -1,6 +1,7 @@
 // How the gazette puts a decision, a defection and the builders' work.
 import ../rules/academy { Academy, Defection }
-import ../rules/forecast { Arrival }
+import ../rules/alteration { Alteration, Shift }
+import ../rules/forecast { Arrival, District, Signal }
 import ../rules/game { Decision, Game, Work }
 import ../rules/ideas { Excuse }
 import ../rules/theory { Theory }
@@ -66,13 +67,41 @@ pub fn works_text(works: [Work], academy: Academy) -> Text {
     return "The builders have nothing to do, since every ward is ready."
   }
 
+  // Wards share a sentence if they heed one school and have changed alike. New buildings come
+  // first.
   var sentences = List<Text>()
-  for school in Set.of(works.map(work => work.school)) {
-    wards = works.count(work => work.school == school).with_noun("ward builds", "wards build")
-    sentences.push(
-      "Heeding {name_of(school)}, {wards} {building_for(academy.forecast(school).arrival)}."
-    )
+  ordered = works.sorted_by(work => work.alteration != :new_building)
+  for (school, alteration) in Set.of(ordered.map(work => (work.school, work.alteration))) {
+    wards = works.count(work => work.school == school and work.alteration == alteration)
+    building = building_for(academy.forecast(school).arrival)
+    sentences.push("Heeding {name_of(school)}, {alteration_text(alteration, wards, building)}.")
   }
 
   sentences.join(" ")
+}
+
+fn alteration_text(alteration: Alteration, wards: Int, building: Str) -> Text {
+  match alteration {
+    :new_building => "{wards.with_noun("ward builds", "wards build")} {building}"
+    :same_building(place, greeting) => {
+      verb = if wards == 1 { "has" } else { "have" }
+      "{wards.with_noun("ward")} that already had {building} {verb} {shifts_text(place, greeting)}"
+    }
+  }
+}
+
+fn shifts_text(place: Shift<District>, greeting: Shift<Signal>) -> Text {
+  match (place, greeting) {
+    (:taken_up(district), :taken_up(signal)) => "taken up {district.text} and {signal.name}"
+    (:taken_up(district), :given_up(signal)) =>
+      "taken up {district.text} and given up {signal.name}"
+    (:taken_up(district), :kept) => "taken up {district.text}"
+    (:given_up(district), :taken_up(signal)) =>
+      "taken up {signal.name} and given up {district.text}"
+    (:given_up(district), :given_up(signal)) => "given up {district.text} and {signal.name}"
+    (:given_up(district), :kept) => "given up {district.text}"
+    (:kept, :taken_up(signal)) => "taken up {signal.name}"
+    (:kept, :given_up(signal)) => "given up {signal.name}"
+    (:kept, :kept) => panic("a ward is rebuilt only for something else")
+  }
 }

@@ -1,3 +1,4 @@
+import ../rules/academy { Patch }
 import ../rules/drill { Drill, Season, last_season }
 import ../rules/ending { voices }
 import ../rules/fixtures { Whim, decision_for, played }
@@ -153,6 +154,39 @@ test "the builders' line tells of each ward that changes, once, and just how it 
     expect told.size == changes.size
     for change in changes {
       expect (change, told.count(it => it == change)) == (change, changes.count(it => it == change))
+    }
+  }
+}
+
+// Games seldom come to a signal, so this tries every way that two wards can have stood.
+test "any two wards that are rebuilt for a theory are each told of as they changed" {
+  patches = each<List<Excuse>>([], [:anchor], [:ear], [:anchor, :ear])
+  var academy = Academy()
+  for excuse in patches {
+    academy.attach(Patch { school: :upstairs, excuse, season: 1 })
+  }
+
+  after = academy.forecast(:upstairs)
+  var pasts = List<Forecast>()
+  for arrival in [Arrival.visitor, :beast] {
+    for place in [none, some(District.farms), some(District.docks)] {
+      for greeting in [none, some(Signal.lamps), some(Signal.drums)] {
+        pasts.push(Forecast { arrival, place, greeting })
+      }
+    }
+  }
+
+  pasts.retain(past => past != after)
+  for one in pasts {
+    for other in pasts {
+      works = [
+        Work { ward: 0, school: :upstairs, alteration: Alteration.of(one, after) },
+        Work { ward: 1, school: :upstairs, alteration: Alteration.of(other, after) },
+      ]
+
+      told = accounts_in(works_text(works, academy), academy)
+      expected = [true_account(one, after), true_account(other, after)]
+      expect told == expected or told.reversed() == expected
     }
   }
 }
