@@ -1,6 +1,7 @@
 // Runs in the page for legible_buttons.py, and posts the contrast of each button that it comes to.
 
-// A full storage brings up the notice that a save has failed.
+// These bring up the notices that a save can't be read, and that a save has failed.
+localStorage.setItem("ceiling", "the roof is solid")
 Storage.prototype.setItem = () => { throw new DOMException("Full", "QuotaExceededError") }
 
 const pause = () => new Promise(resolve => setTimeout(resolve, 100))

@@ -1,5 +1,5 @@
 import json
-import test_tabs { BrowserTab, open_blank_tab }
+import test_tabs { BoundingBox, BrowserTab, open_blank_tab }
 import ./rules/drill { Drill }
 import ./rules/fixtures { plain_drill }
 import ./rules/game { Decision }
@@ -16,4 +16,8 @@ pub fn open_game(decisions: List<Decision> = [], seed: u32 = plain_seed) -> Brow
   tab.set_frame_rate(2)
   tab.visit("/")
   tab
+}
+
+pub fn is_in_window(box: BoundingBox, width: Int, height: Int) -> Bool {
+  0.0 <= box.x and box.x + box.width <= F64(width) and 0.0 <= box.y and box.y + box.height <= F64(height)
 }

@@ -4,7 +4,10 @@ import ./rules/game { Decision }
 import ./rules/save { Save }
 
 var first_save = Save(new_seed())
-live slot = storage.slot("ceiling", @first_save)
+live slot = storage.slot("ceiling", @first_save, on.outside_change: dismiss_notice())
+
+// Whether to say that the page opened on a save that it couldn't read. A step in any tab ends that.
+pub var has_unread_notice = false
 
 pub live game = @slot.value.game()
 pub live seed = @slot.value.seed
@@ -14,9 +17,12 @@ fn new_seed() -> u32 { u32.wrap(Random.below(1_000_000_000)) }
 
 // The first game is saved at once, so that its drill outlasts a reload. Text that can't be read may
 // be a newer release's save, so it's left alone until the player makes a move.
-task save_first_game {
+task open_save {
+  @has_unread_notice = @slot.is_unreadable
   if @slot.found is none and not @slot.is_unreadable { @slot.set(@first_save) }
 }
+
+pub fn dismiss_notice() { @has_unread_notice = false }
 
 pub fn decide(decision: Decision) { take_step(save => save.decide(decision)) }
 
@@ -32,6 +38,7 @@ pub fn start_over() {
 fn take_step(step: pure fn(edit Save)) {
   shown = copy @slot.value
   @slot.change(save => if save == shown { step(edit save) })
+  dismiss_notice()
   show_bulletin()
 }
 

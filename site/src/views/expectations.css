@@ -1,4 +1,4 @@
-.expectations { display: grid; gap: .4rem; padding: .5rem 1rem .8rem }
+.expectations { display: grid; gap: .4rem; padding: .5rem 1rem .8rem; background: var(--deep) }
 
 h2 { display: flex; flex-wrap: wrap; justify-content: space-between; align-items: baseline; gap: 0 1rem; font-size: 1.05rem; color: inherit }
 h2 small { font-size: .8rem; font-weight: 400; color: #a9c4d4 }

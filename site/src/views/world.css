@@ -3,6 +3,7 @@
 canvas { flex: 1; min-height: 0; width: 100% }
 
 @media (max-width: 62rem) {
-  .world { position: static; height: auto }
-  canvas { flex: none; height: min(107vw, 60dvh) }
+  /* With no box of its own, its parts can stick for the length of the page. */
+  .world { display: contents }
+  canvas { display: block; height: min(107vw, 60dvh) }
 }

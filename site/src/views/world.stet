@@ -5,6 +5,7 @@ import ../draw/scene { Scene }
 import ../rules/drill { ice_meters }
 import ../state
 import ./expectations { Expectations }
+import ./notice { UnreadSaveNotice }
 
 fn animate(canvas: HTMLCanvasElement) {
   pen = canvas.get_context("2d") else return
@@ -19,6 +20,8 @@ pub view World() {
   live depth = "{state.game.depth().with_commas()} of {ice_meters.with_commas()} meters"
 
   <section class="world" aria-label="The world">
+    // It's here since this side of the page comes first on a phone, and is pinned on a wide screen.
+    if state.has_unread_notice { <UnreadSaveNotice/> }
     <canvas
       id="scene"
       role="img"

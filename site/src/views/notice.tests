@@ -1,0 +1,100 @@
+import test_tabs { BrowserTab, css, open_blank_tab, open_tab, wait }
+import ../helpers { is_in_window, open_game }
+
+with test_tabs
+
+const notice = css(".unread")
+const garbage = "the roof is solid"
+
+fn open_on(text: Str, width: Int = 1280, height: Int = 800) -> BrowserTab {
+  tab = open_blank_tab()
+  tab.resize(width, height)
+  tab.store(:local, "ceiling", text)
+  tab.set_frame_rate(2)
+  tab.visit("/")
+  tab
+}
+
+test "a save that can't be read is told of at each opening, until a step moves it aside" {
+  tab = open_on(garbage)
+  expect tab.texts(css(".unread p"))
+    == ["Your saved game couldn't be read, so this is a new game. The old save has been kept."]
+  expect tab.texts(css(".season")) == ["Season 1 of 10"]
+
+  tab.click("Dismiss")
+  expect not tab.is_visible(notice)
+  expect tab.stored(:local, "ceiling") == garbage and tab.stored_keys(:local) == ["ceiling"]
+  tab.reload()
+  expect tab.is_visible(notice)
+
+  tab.click("Stand by the Solid Roof")
+  expect not tab.is_visible(notice) and tab.stored(:local, "ceiling.unread") == garbage
+  drill = tab.name_of(css("#scene"))
+  tab.reload()
+  expect tab.is_visible("The Academy backs the Solid Roof") and tab.name_of(css("#scene")) == drill
+  expect not tab.is_visible(notice)
+}
+
+test "any kind of unreadable save gets the notice" {
+  text = each(
+    "",
+    "null",
+    `{"seed":1782,"decis`,
+    `{"seed":1782,"decisions":[{"bribe":"worm"}]}`,
+    `{"seed":1782,"endings":["a_newer_ending"]}`,
+  )
+  tab = open_on(text)
+  expect tab.is_visible(notice) and tab.stored(:local, "ceiling") == text
+}
+
+test "a first visit and a readable save get no notice" {
+  first = open_tab("/")
+  expect first.is_visible("Stand by the Solid Roof") and not first.is_visible(notice)
+  first.reload()
+  expect not first.is_visible(notice)
+  expect not open_game([:endorse(:worm)]).is_visible(notice)
+}
+
+test "the notice outlasts time and reading, and goes with any step, even one that isn't saved" {
+  set_time_limit(120s)
+  presses = each<List<Text>>(
+    ["Stand by the Solid Roof"],
+    ["Attach an excuse", "The Roof has swallowed a flute."],
+    ["Tests", "Pay 3 pearls: Listen for a heartbeat"],
+    ["New game", "Start again"],
+  )
+  tab = open_on(garbage, width: 390)
+  tab.set_storage_full(each(false, true))
+  wait(15s)
+  for press in ["Ledger", "Theories", "New game", "Keep playing"] + presses {
+    expect tab.is_visible(notice)
+    tab.click(press)
+  }
+
+  expect not tab.is_visible(notice)
+  expect tab.stored(:local, "ceiling") == garbage or tab.stored(:local, "ceiling.unread") == garbage
+}
+
+test "the notice is in sight on any screen, wherever the page is scrolled to" {
+  (width, height) = each((390, 800), (360, 640), (740, 360), (1280, 800))
+  tab = open_on(garbage, width: width, height: height)
+  expect is_in_window(tab.bounding_box(notice), width, height)
+  tab.scroll_by(css(".bulletin"), 0.0, 5000.0)
+  tab.reload()
+  expect is_in_window(tab.bounding_box(notice), width, height)
+}
+
+test "the notice goes when the player takes a step in another tab" {
+  tab = open_on(garbage)
+  other = open_tab("/")
+  other.click("Dismiss")
+  expect tab.is_visible(notice)
+  other.click("Stand by the Solid Roof")
+  expect tab.is_visible("The Academy backs the Solid Roof") and not tab.is_visible(notice)
+}
+
+test "a game that stays on the screen when its save goes bad isn't called a new one" {
+  tab = open_game([:endorse(:worm)])
+  tab.store(:local, "ceiling", garbage)
+  expect tab.texts(css(".season")) == ["Season 2 of 10"] and not tab.is_visible(notice)
+}
