@@ -44,7 +44,7 @@ view Judgment(school: School, fact: Finding) {
   live verdict = @theory.verdict(fact)
 
   <span class="entry verdict-{@verdict.name}">
-    {verdict_text(@verdict)}
+    <span class="mark">{verdict_text(@verdict)}</span>
     for error in @theory.errors(fact) key error.name { " " <small>"said {error.text}"</small> }
   </span>
 }

@@ -1,6 +1,6 @@
-import test_tabs { css }
+import test_tabs { BrowserTab, css }
 import ../helpers { open_game }
-import ../rules/fixtures { played, road_to_every_fact }
+import ../rules/fixtures { played, road_to_every_fact, road_to_hello }
 
 with test_tabs
 
@@ -53,4 +53,19 @@ test "every cell of the longest ledger has its verdict, and each wrong answer, e
       expect cells[at] == mark + errors.join("")
     }
   }
+}
+
+// Whether each fact has five marks, each on one line, and nothing is cut off or has to be scrolled.
+fn is_all_readable(tab: BrowserTab, facts: Int) -> Bool {
+  marks = tab.bounding_boxes(css(".register .mark"))
+  marks.size == 5 * facts
+    and marks.all(mark => mark.height < 28.0)
+    and ["html", ".register", ".register td"].all(part => not tab.overflows_horizontally(css(part)))
+}
+
+test "on a phone, all five marks of season 10's twelve facts can be read" {
+  tab = open_game(road_to_hello[..9].map(decision => decision))
+  tab.resize(390, 800)
+  tab.click("Ledger")
+  expect is_all_readable(tab, 12)
 }
