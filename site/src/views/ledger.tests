@@ -69,3 +69,22 @@ test "on a phone, all five marks of season 10's twelve facts can be read" {
   tab.click("Ledger")
   expect is_all_readable(tab, 12)
 }
+
+// The widths are on both sides of each change in the layout.
+test "at any width, the longest ledger can all be read, and says whose each mark is" {
+  tab = open_game(road_to_every_fact)
+  tab.click("Ledger")
+  for width in [320, 360, 390, 480, 639, 640, 641, 740, 767, 768, 769, 992, 993, 1100, 1280] {
+    tab.resize(width, 800)
+    expect (width, is_all_readable(tab, 16)) == (width, true)
+
+    // A theory is named either above its column or beside each of its marks.
+    (headers, labels) = (tab.texts(css("thead th")), tab.texts(css("tbody .theory")))
+    titles = School.all.map(school => Text(school.title))
+    if labels.is_empty() {
+      expect headers[1..] == titles and tab.bounding_box(css("thead")).height > 20.0
+    } else {
+      expect labels == List.filled(16, titles).flat_map(row => row)
+    }
+  }
+}
