@@ -22,7 +22,7 @@ pub view Ledger() {
     + School.all.map(school => data_table.column(school.name, school.title, has_data: false))
   live table = data_table.table(@entries, entry => entry.finding.name, @columns)
 
-  <data_table.Table table={@table} label="Ledger" class="register pin-first" cards={false}>
+  <data_table.Table table={@table} label="Ledger" class="register pin-first">
     view cell(entry, field) {
       if School.from_name(field) is some(school) {
         <Judgment school={school} fact={entry.finding}/>
@@ -43,8 +43,11 @@ view Judgment(school: School, fact: Finding) {
   live theory = @academy.theory(school)
   live verdict = @theory.verdict(fact)
 
-  <span class="entry verdict-{@verdict.name}">
-    <span class="mark">{verdict_text(@verdict)}</span>
-    for error in @theory.errors(fact) key error.name { " " <small>"said {error.text}"</small> }
+  <span class="judgment">
+    <span class="theory narrow-only school-{school.name}">{school.title}</span>
+    <span class="entry verdict-{@verdict.name}">
+      <span class="mark">{verdict_text(@verdict)}</span>
+      for error in @theory.errors(fact) key error.name { " " <small>"said {error.text}"</small> }
+    </span>
   </span>
 }
