@@ -1,7 +1,7 @@
 import json
-import test_tabs { BrowserTab, TestColor, css, wait }
-import ../helpers { open_game }
-import ../rules/fixtures { road_to, road_to_every_fact }
+import test_tabs { BoundingBox, BrowserTab, TestColor, css, wait }
+import ../helpers { is_in_window, open_game }
+import ../rules/fixtures { road_to, road_to_every_fact, road_to_hello }
 import ../rules/game { Decision }
 import ../rules/save { Save }
 
@@ -174,4 +174,22 @@ test "a game is drawn the same, whatever game the tab had before" {
   come_back_to(tab, Save(7, decisions: decisions))
   wait(delay)
   expect cross_section(tab) == expected
+}
+
+// Whether the window shows all of the city, and this part of the gazette below it. The tallest
+// buildings reach 200 units up the picture.
+fn shows_city_and(tab: BrowserTab, part: Str, width: Int, height: Int) -> Bool {
+  (picture, words) = (tab.bounding_box(canvas), tab.bounding_box(part))
+  rise = 200.0 * min(picture.width / 600.0, picture.height / 640.0)
+  bottom = picture.y + picture.height
+  is_in_window(BoundingBox { ..picture, y: bottom - rise, height: rise }, width, height)
+    and is_in_window(words, width, height)
+    and bottom <= words.y
+}
+
+test "on a phone, the rebuilt city is in sight with the gazette" {
+  tab = open_game(road_to_hello[..2].map(decision => decision))
+  tab.resize(390, 800)
+  tab.click("Stand by the Upstairs")
+  expect shows_city_and(tab, css(".bulletin"), 390, 800)
 }
