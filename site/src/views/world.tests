@@ -193,3 +193,31 @@ test "on a phone, the rebuilt city is in sight with the gazette" {
   tab.click("Stand by the Upstairs")
   expect shows_city_and(tab, css(".bulletin"), 390, 800)
 }
+
+// The first season's gazettes are the longest, and may not fit below the city.
+test "on any small screen, any kind of decision shows the city until the gazette has been read" {
+  set_time_limit(120s)
+  (width, height) = each((390, 800), (360, 640), (740, 360), (820, 1180))
+  presses = each<List<Text>>(
+    [css(".cover.school-worm"), "Endorse the Worm"],
+    ["Attach an excuse", "The Roof has swallowed a flute."],
+    ["Tests", "Pay 3 pearls: Listen for a heartbeat"],
+  )
+  tab = open_game()
+  tab.resize(width, height)
+  for press in presses { tab.click(press) }
+  expect shows_city_and(tab, css(".bulletin h2"), width, height)
+  expect shows_city_and(tab, "Next season", width, height)
+
+  works = tab.bounding_box(css(".works"))
+  tab.scroll_by(css(".bulletin h2"), 0.0, max(works.y + works.height + 10.0 - F64(height), 0.0))
+  expect shows_city_and(tab, css(".works"), width, height)
+
+  // The next season has the whole screen again.
+  tab.click("Next season")
+  expect is_in_window(tab.bounding_box(css(".bulletin h2")), width, height)
+  tab.click("Ledger")
+  tab.scroll_by(css(".bulletin h2"), 0.0, 2000.0)
+  expect tab.bounding_box(canvas).y + tab.bounding_box(canvas).height
+    == tab.bounding_box(css(".expectations")).y
+}
