@@ -61,6 +61,8 @@ button:not(.primary, .danger, .ghost, .plain, [role=tab], [role=alert] *, th *, 
 .verdict-conflict { color: var(--bad); font-weight: 700 }
 
 @media (max-width: 62rem) {
+  :root { --picture-height: min(107vw, 60dvh); --city-height: calc(.36 * var(--picture-height)) }
+  html:has(#scene.pinned) { scroll-padding-top: var(--city-height) }
   .game { display: block }
   .desk { padding-inline: .9rem }
 }

@@ -48,5 +48,7 @@ action show_bulletin() {
 
   await next_draw()
   Window.focus("bulletin")
-  Window.scroll_into_view("bulletin")
+
+  // A gazette may be taller than the room below the city, so it's shown from its headline.
+  if @game.stage is :adjourned(_) { Window.scroll_to("bulletin") } else { Window.scroll_into_view("bulletin") }
 }

@@ -24,6 +24,7 @@ pub view World() {
     if state.has_unread_notice { <UnreadSaveNotice/> }
     <canvas
       id="scene"
+      class.pinned={state.game.stage is :adjourned(_)}
       role="img"
       aria-label="The drill is through {@depth} of ice, above {state.game.drill.site.text}."
       on.mount={await animate(element)}
