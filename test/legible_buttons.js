@@ -1,4 +1,4 @@
-// Runs in the page for legible_buttons.py, and posts the contrast of each button that it comes to.
+// Runs in the page for legible_buttons.py, and gives the contrast of each button that it comes to.
 
 // These bring up the notices that a save can't be read, and that a save has failed.
 localStorage.setItem("ceiling", "the roof is solid")
@@ -16,27 +16,13 @@ async function find(label) {
   throw new Error(`No button says "${label}".`)
 }
 
-// Painting the colors over each other lets the browser read and blend them.
-function luminance(colors) {
-  const pen = new OffscreenCanvas(1, 1).getContext("2d")
-  for (const color of colors) {
-    pen.fillStyle = color
-    pen.fillRect(0, 0, 1, 1)
-  }
-  const [red, green, blue] = [...pen.getImageData(0, 0, 1, 1).data]
-    .map(byte => byte / 255)
-    .map(share => share <= 0.04045 ? share / 12.92 : ((share + 0.055) / 1.055) ** 2.4)
-  return 0.2126 * red + 0.7152 * green + 0.0722 * blue
-}
-
 function contrastOf(button) {
   for (const transition of button.getAnimations()) transition.finish()
   const behind = []
   for (let element = button; element; element = element.parentElement) {
     behind.unshift(getComputedStyle(element).backgroundColor)
   }
-  const [ground, words] = [luminance(behind), luminance([...behind, getComputedStyle(button).color])]
-  return (Math.max(ground, words) + 0.05) / (Math.min(ground, words) + 0.05)
+  return contrast(blend(behind), blend([...behind, getComputedStyle(button).color]))
 }
 
 // Between them, these presses open each dialog, the tests, a gazette and the Day.
@@ -57,7 +43,3 @@ async function survey() {
   }
   return { scheme: matchMedia("(prefers-color-scheme: dark)").matches ? "dark" : "light", buttons }
 }
-
-survey()
-  .catch(error => ({ error: error.message }))
-  .then(report => fetch("/report", { method: "POST", body: JSON.stringify(report) }))
