@@ -19,5 +19,8 @@ pub fn open_game(decisions: List<Decision> = [], seed: u32 = plain_seed) -> Brow
 }
 
 pub fn is_in_window(box: BoundingBox, width: Int, height: Int) -> Bool {
-  0.0 <= box.x and box.x + box.width <= F64(width) and 0.0 <= box.y and box.y + box.height <= F64(height)
+  0.0 <= box.x
+    and box.x + box.width <= F64(width)
+    and 0.0 <= box.y
+    and box.y + box.height <= F64(height)
 }

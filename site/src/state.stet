@@ -50,5 +50,9 @@ action show_bulletin() {
   Window.focus("bulletin")
 
   // A gazette may be taller than the room below the city, so it's shown from its headline.
-  if @game.stage is :adjourned(_) { Window.scroll_to("bulletin") } else { Window.scroll_into_view("bulletin") }
+  if @game.stage is :adjourned(_) {
+    Window.scroll_to("bulletin")
+  } else {
+    Window.scroll_into_view("bulletin")
+  }
 }

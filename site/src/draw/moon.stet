@@ -120,9 +120,17 @@ pub fn draw_drill(pen: Pen, stage: Stage, probe: Point, meters: Int) {
   })
 
   at(pen, top.x, top.y, () => draw_lander(pen))
-  if probe.y < stage.roof {
-    label(pen, "{meters.with_commas()} m", probe.x + 50.0, probe.y - 12.0, 17.0, "#08263a")
-  }
+  if probe.y < stage.roof { draw_depth(pen, stage, probe, meters) }
+}
+
+// The ice goes from white to dark blue, so the label has a plate of its own. Above the Docks,
+// there's only room for that on the left.
+fn draw_depth(pen: Pen, stage: Stage, probe: Point, meters: Int) {
+  side = if probe.x > stage.middle_of(:town) { -1.0 } else { 1.0 }
+  at(pen, probe.x + 84.0 * side, probe.y - 12.0, () => {
+    stroke(pen, "M-42 0h84", "#081626", width: 30.0)
+    label(pen, "{meters.with_commas()} m", 0.0, 1.0, 21.0, "#ffffff")
+  })
 }
 
 fn draw_lander(pen: Pen) {
