@@ -15,42 +15,57 @@ async function waitSeconds(seconds) {
 }
 
 const isDepth = text => /^[\d,]+ m$/.test(text)
+const isLetter = text => /^[a-z]\.$/.test(text)
 
 const heldBack = new WeakMap()
 const pens = CanvasRenderingContext2D.prototype
 const { clearRect, fillText } = pens
 
 pens.fillText = function (text, x, y) {
-  if (!isDepth(text)) return fillText.call(this, text, x, y)
+  if (!isDepth(text) && !isLetter(text)) return fillText.call(this, text, x, y)
   const [ink, place] = [this.measureText(text), this.getTransform()]
   const from = place.transformPoint({ x: x - ink.actualBoundingBoxLeft, y: y - ink.actualBoundingBoxAscent })
   const to = place.transformPoint({ x: x + ink.actualBoundingBoxRight, y: y + ink.actualBoundingBoxDescent })
-  heldBack.get(this).labels.push({ text, from, to, color: this.fillStyle })
+  const size = parseFloat(this.font.match(/[\d.]+px/)) * place.a
+  if (size > 0) heldBack.get(this).labels.push({ text, from, to, size, color: this.fillStyle })
 }
 
 // A frame begins with this. A canvas that has just been resized has lost its last one.
 pens.clearRect = function (...area) {
   const last = heldBack.get(this)
-  if (last?.area === area.join()) for (const label of last.labels) inspect(this, label)
+  if (last?.area === area.join()) for (const label of last.labels) inspect(this, label, last.labels)
   heldBack.set(this, { area: area.join(), labels: [] })
   clearRect.apply(this, area)
 }
 
-function pixelsUnder(pen, { from, to }) {
-  const [left, top] = [Math.floor(from.x), Math.floor(from.y)]
-  const { data } = pen.getImageData(left, top, Math.ceil(to.x) - left, Math.ceil(to.y) - top)
+function pixelsUnder(pen, { from, to }, margin = 0) {
+  const [left, top] = [Math.floor(from.x) - margin, Math.floor(from.y) - margin]
+  const [right, bottom] = [Math.ceil(to.x) + margin, Math.ceil(to.y) + margin]
+  const { data } = pen.getImageData(left, top, right - left, bottom - top)
   return Array.from({ length: data.length / 4 }, (_, at) => data.subarray(4 * at, 4 * at + 4))
 }
 
-function inspect(pen, label) {
+const overlap = (one, other) => ["x", "y"].every(
+  axis => one.from[axis] < other.to[axis] && other.from[axis] < one.to[axis]
+)
+
+function inspect(pen, label, all) {
   const { text, from, to } = label
   seen.add(text)
   if (from.x < 0 || from.y < 0 || to.x > pen.canvas.width || to.y > pen.canvas.height) {
     faults.add(`"${text}" is cut off.`)
   }
 
-  const color = blend([label.color])
-  if (pixelsUnder(pen, label).some(pixel => contrast(pixel, color) < 4.5)) faults.add(`"${text}" is faint.`)
+  if (isDepth(text)) {
+    const color = blend([label.color])
+    if (pixelsUnder(pen, label).some(pixel => contrast(pixel, color) < 4.5)) faults.add(`"${text}" is faint.`)
+    return
+  }
+
+  // A letter stands on bare paper, and is a twentieth as high as its diagram.
+  const isInked = pixelsUnder(pen, label, 1).some(([red, , , alpha]) => alpha > 16 && red < 240)
+  if (isInked || all.some(other => other !== label && overlap(label, other))) faults.add(`"${text}" is touched.`)
+  if (Math.abs(label.size / pen.canvas.height - 0.05) > 0.001) faults.add(`"${text}" isn't of the full size.`)
 }
 
 // A frame's write reaches the page as another tab's would.
@@ -59,6 +74,15 @@ function openGame(seed, decisions) {
   frame.contentWindow.localStorage.setItem("ceiling", JSON.stringify({ seed, decisions }))
   frame.remove()
 }
+
+async function watchDiagram(school, seed, decisions) {
+  openGame(seed, decisions)
+  await waitSeconds(0.5)
+  document.querySelector(`.cover.school-${school}`).click()
+  await waitSeconds(6)
+}
+
+const patches = (school, excuses) => excuses.split(" ").map(excuse => ({ patch: [school, excuse] }))
 
 async function survey() {
   while (!document.querySelector("#scene")) await new Promise(requestFrame)
@@ -70,6 +94,10 @@ async function survey() {
       await waitSeconds(2)
     }
   }
+
+  await watchDiagram("roof", 59, [
+    ...patches("roof", "flute jack"), { endorse: "singer" }, ...patches("roof", "office kettle dead hat corset key"),
+  ])
 
   return { faults: [...faults], seen: [...seen] }
 }

@@ -1,11 +1,11 @@
 #!/usr/bin/env python3
-"""Checks that the depth can be read, in every frame, in a narrow window and a wide one."""
+"""Checks in every frame that the depth and the diagrams' letters can be read."""
 import sys
 
 sys.dont_write_bytecode = True
 from probing import survey
 
-LABELS = {f"{1900 * tenths:,} m" for tenths in range(1, 10)}
+LABELS = {f"{1900 * tenths:,} m" for tenths in range(1, 10)} | {f"{letter}." for letter in "abcdefghij"}
 
 faults = []
 for window in ["500,900", "1280,900"]:
