@@ -82,7 +82,12 @@ async function watchDiagram(school, seed, decisions) {
   await waitSeconds(6)
 }
 
-const patches = (school, excuses) => excuses.split(" ").map(excuse => ({ patch: [school, excuse] }))
+const patches = (school, excuses) => excuses.map(excuse => ({ patch: [school, excuse] }))
+
+const excuses = (
+  "throat flute wheels jack stairs office key seasick ball fever kettle scarf dead hat faith rails " +
+  "bent corset tooth crown hook leash attics salad lectures anchor eye ear"
+).split(" ")
 
 async function survey() {
   while (!document.querySelector("#scene")) await new Promise(requestFrame)
@@ -96,8 +101,24 @@ async function survey() {
   }
 
   await watchDiagram("roof", 59, [
-    ...patches("roof", "flute jack"), { endorse: "singer" }, ...patches("roof", "office kettle dead hat corset key"),
+    ...patches("roof", ["flute", "jack"]),
+    { endorse: "singer" },
+    ...patches("roof", ["office", "kettle", "dead", "hat", "corset", "key"]),
   ])
+
+  // Thirteen patches is the most that a search of ten thousand games came to.
+  await watchDiagram("roof", 159, [
+    { endorse: "singer" },
+    ...patches("roof", ["jack", "ball", "flute", "bent", "stairs", "kettle", "key", "seasick", "rails"]),
+  ])
+
+  // A replay skips what's refused, so each of these games takes every excuse that it can, in turn.
+  for (const school of ["roof", "crack", "worm", "singer", "upstairs"]) {
+    for (const first of [0, 7, 14, 21]) {
+      const round = patches(school, [...excuses.slice(first), ...excuses.slice(0, first)])
+      await watchDiagram(school, first, Array(10).fill(round).flat())
+    }
+  }
 
   return { faults: [...faults], seen: [...seen] }
 }

@@ -5,7 +5,7 @@ import sys
 sys.dont_write_bytecode = True
 from probing import survey
 
-LABELS = {f"{1900 * tenths:,} m" for tenths in range(1, 10)} | {f"{letter}." for letter in "abcdefghij"}
+LABELS = {f"{1900 * tenths:,} m" for tenths in range(1, 10)} | {f"{letter}." for letter in "abcdefghijklm"}
 
 faults = []
 for window in ["500,900", "1280,900"]:
