@@ -6,10 +6,14 @@ import ../rules/findings { Finding }
 import ../rules/ideas { Excuse }
 import ../rules/theory { School, Theory }
 import ./doodles { draw_doodle, engrave, ink }
-import ./paint { Frame, Pen, Point, at, begin_frame, cycle, disc, faded, fill, label, stroke }
+import ./paint { Frame, Pen, Point, at, begin_frame, cycle, disc, faded, fill, label, mix, stroke }
 
 const sea_radius = 52.0
 const ice_radius = 96.0
+
+// The letters have a ring to themselves, and a patched universe is scaled to stay inside it.
+const letter_radius = 186.0
+const patched_scale = 0.85
 
 // Patches take these ninths of a turn, in this order. The top is kept for the theory's subject.
 const perches = [1, 8, 3, 6, 2, 7, 4, 5]
@@ -19,11 +23,13 @@ pub fn draw_diagram(pen: Pen, theory: Theory, facts: [Finding], grown: F64, time
   frame = begin_frame(pen, Frame { width: 400.0, height: 400.0 })
   at(pen, frame.width / 2.0, frame.height / 2.0, () => {
     for index, excuse in theory.patches {
-      draw_sprout(pen, excuse, index, (grown - F64(index)).clamp(0.0, 1.0), time)
+      growth = (grown - F64(index)).clamp(0.0, 1.0)
+      at(pen, 0.0, 0.0, scale: patched_scale, () => draw_sprout(pen, excuse, index, growth, time))
+      draw_letter(pen, index, growth)
     }
 
     // The universe shrinks to make room for its first patch.
-    at(pen, 0.0, 0.0, scale: 1.35 - 0.35 * min(grown, 1.0), () => {
+    at(pen, 0.0, 0.0, scale: mix(1.35, patched_scale, min(grown, 1.0)), () => {
       draw_universe(pen, theory, time)
       draw_subject(pen, theory.school, time)
       for index, fact in facts { draw_mark(pen, theory, fact, index) }
@@ -36,11 +42,21 @@ fn polar(radius: F64, angle: F64) -> Point {
   Point { x: radius * angle.sin(), y: -radius * angle.cos() }
 }
 
-// Once the perches are full, later patches are drawn smaller, in the gaps between them.
+// Once the perches are full, later patches take the gaps between them. That's enough, since a
+// theory gets at most ten patches from the player and five from its scholars.
+fn angle_of(index: Int) -> F64 {
+  tau / 9.0 * (F64(perches[index % perches.size]) + F64(index / perches.size) / 2.0)
+}
+
+fn draw_letter(pen: Pen, index: Int, growth: F64) {
+  spot = polar(letter_radius, angle_of(index))
+  label(pen, "{Char(u8('a' + index))}.", spot.x, spot.y, 20.0, faded("#8a5a00", growth))
+}
+
+// A patch in a gap is drawn smaller.
 fn draw_sprout(pen: Pen, excuse: Excuse, index: Int, growth: F64, time: F64) {
-  round = F64(index / perches.size)
-  angle = tau / 9.0 * (F64(perches[index % perches.size]) + round / 2.0)
-  reach = if round == 0.0 { 156.0 } else { 222.0 - 46.0 * round }
+  angle = angle_of(index)
+  (reach, size) = if index < perches.size { (156.0, 1.05) } else { (176.0, 0.6) }
   (root, tip) = (polar(ice_radius - 20.0, angle - 0.4), polar(reach * (0.5 + 0.5 * growth), angle))
   (out, back) = (polar(150.0, angle - 0.5), polar(90.0, angle + 0.2))
   stroke(
@@ -48,10 +64,9 @@ fn draw_sprout(pen: Pen, excuse: Excuse, index: Int, growth: F64, time: F64) {
     "M{root.x} {root.y}C{out.x} {out.y} {back.x} {back.y} {tip.x} {tip.y}",
     faded("#8a5a00", growth),
   )
-  at(pen, tip.x, tip.y, scale: growth * if round == 0.0 { 1.05 } else { 0.6 }, () => {
+  at(pen, tip.x, tip.y, scale: growth * size, () => {
     disc(pen, 0.0, 0.0, 31.0, "#fbf6e9")
     draw_doodle(pen, excuse, time)
-    label(pen, "{Char(u8('a' + index))}.", -31.0, -29.0, 19.0, "#8a5a00")
   })
 }
 

@@ -21,15 +21,15 @@ test "a diagram crosses out a conflict, and a patch sprouts without hiding it" {
   tab = open_game()
   wait(2s)
   expect color(tab, 70.6, -70.6) == red
-  expect color(tab, 100.0, -115.0) != brass
+  expect color(tab, 85.0, -97.75) != brass
   expect tab.texts(css("figcaption"))
     == ["The universe, with 0 patches. Conflicts: 1 open, 0 excused."]
 
   tab.click("Attach an excuse")
   tab.click("The Roof has swallowed a flute.")
   wait(5s)
-  expect color(tab, 57.0, -59.5) == cloth
-  expect color(tab, 100.0, -115.0) == brass
+  expect color(tab, 48.45, -50.6) == cloth
+  expect color(tab, 85.0, -97.75) == brass
   expect tab.texts(css("figcaption"))
     == ["The universe, with 1 patch. Conflicts: 0 open, 1 excused."]
 }
@@ -53,12 +53,12 @@ test "being wrong about the pitch earns a cross, and being silent on it doesn't"
 
 // Reads a fact's mark off the ring of ice. An excused one is a thin cross, with cloth around it.
 fn mark_of(tab: BrowserTab, fact_index: Int, has_patches: Bool) -> Verdict? {
-  zoom = if has_patches { 1.0 } else { 1.35 }
+  zoom = if has_patches { 0.85 } else { 1.35 }
   angle = pi * (0.25 + 0.1 * F64(fact_index * 7 % 16))
   (x, y) = (74.0 * zoom * angle.sin(), -74.0 * zoom * angle.cos())
   middle = color(tab, x, y)
   is_crossed = middle.0 > middle.1 + 60
-  if is_crossed and color(tab, x, y + 6.0) == cloth { return :excused }
+  if is_crossed and color(tab, x, y + 6.0 * zoom) == cloth { return :excused }
   if middle == red { :conflict } else { none }
 }
 
