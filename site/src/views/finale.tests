@@ -1,4 +1,4 @@
-import test_tabs { css, wait }
+import test_tabs { css, open_blank_tab, wait }
 import ../helpers { open_game }
 import ../rules/fixtures { road_to, road_to_hello, road_to_one_short }
 
@@ -66,4 +66,18 @@ test "The Wrong Door says that nobody waited, if nobody did" {
   expect tab.texts(css(".story")) == [
     "The guest houses are aired and the cake is iced. The visitor comes through above the Docks, where nobody has thought to wait, and shines its lamp for a while on the back of a shed. The Academy concludes that there is somebody upstairs, and that they are very rude.",
   ]
+}
+
+test "an old save reopens on the count and ending that it replays to, and finds no ending by that" {
+  text = `{"seed":1782,"decisions":[{"endorse":"roof"},{"patch":["roof","wheels"]},{"endorse":"roof"},{"patch":["upstairs","kettle"]},{"run":"pulse"},{"run":"survey"},{"endorse":"upstairs"},{"patch":["upstairs","anchor"]},{"run":"gong"},{"patch":["worm","attics"]}],"is_reading":false,"endings":["rear_guard"]}`
+  tab = open_blank_tab()
+  tab.store(:local, "ceiling", text)
+  tab.visit("/")
+  expect tab.texts(css(".bulletin h2")) == ["The Wrong Door"]
+  expect tab.texts(css(".count-arrival li")).join(", ")
+    == "a visitor 11, a god 4, nothing 2, a collapse 1, a beast 1"
+  expect tab.texts(css(".count-place li")).join(", ")
+    == "the Docks 9, Old Town 4, the Farms 1, no idea 5"
+  expect tab.texts(css(".endings .found")) == ["The Rear Guard"]
+    and tab.stored(:local, "ceiling") == text
 }
