@@ -14,7 +14,7 @@ It's written in Stet, whose pages are experimental. It has only been tried in Ch
 
     stet run --watch     # serves it at http://127.0.0.1:8080, and needs Node 22.15 or later
     stet prove           # proves the claims
-    stet test --scripts  # runs the tests, some of them in Chromium, and one in Python
+    stet test --scripts  # runs the tests, some of them in Chromium, and two in Python
     stet release         # writes the site to site/dist
 
 ## The rules that it keeps
@@ -42,7 +42,8 @@ given. No rule relies on a check at run time.
   "conflict" to "excused", but it stays for the rest of the game. The wrong answers listed with it are
   just those that the theory has given. No fact, patch or pamphlet is ever withdrawn.
 - Only tested: that the ledger, the Tests paper, the theory's page and its diagram show those marks.
-  All four are read back for all five theories, in one game that has all sixteen facts.
+  All four are read back for all five theories, in one game that has all sixteen facts. That ledger
+  is measured at widths from 320 to 1,280 pixels, where no mark is cut off or broken across lines.
 
 **Scholars change sides by weighing unexplained facts, patches and their own published words.**
 - Proved: a scholar's doubt about a theory counts every recorded fact that it gets wrong twice, and
@@ -68,6 +69,9 @@ given. No rule relies on a check at run time.
 - Proved: an answer is agreed exactly when ten or more of the twelve wards and seven scholars give it.
   Each of the thirteen endings is settled by which thing is agreed, if any, and by whether the right
   place and the right signal are. The best one comes exactly when all three are right.
+- Proved: the number for a place is that of all the wards and scholars who expect it, whatever they
+  expect to come. In "The Wrong Door", the right place has at most nine.
+- Only tested: that the count shows that number, and that the story gives the same one.
 - Only tested: that the best ending can be won against each of the 5,184 drills, that a seed gives no
   other drill, that all thirteen endings can be reached against one of them, and that the page tells
   them. The test's player knows the drill and can try again, so a win needn't be easy to find.
@@ -76,13 +80,18 @@ given. No rule relies on a check at run time.
 the most scholars, then one for the endorsed theory, and then another for it after an endorsement.
 Each job takes the next ward on the builders' round that expects something else and hasn't been
 rebuilt that season. If there's none, the job is dropped and isn't reported, and the builders keep
-their place.
+their place. The gazette says that a ward builds something only if its kind of building has changed.
+It reports the others afterward, with the place or signal that they've taken up, or given up for none.
 - Proved: a season's minutes have just those jobs, in that order, and one is dropped only if there's
   no such ward. Each is on a different ward, which expected something else when the season began, and
   then expects what that job's theory does. No other ward changes. Given one job, the builders take
   the next such ward from where they stand.
+- Proved: a job is minuted as a new building exactly when its ward expects something else to come.
+  For any other, the minutes say truly whether its place and its signal were kept, taken up or
+  given up.
 - Only tested: that they carry their place from one job and season to the next, that the gazette's
-  words match the minutes, and that the picture and the count show the wards.
+  words report each of those wards once and as minuted, and that the picture and the count show the
+  wards.
 
 **A decision does what it says.**
 - Proved: one is accepted exactly when the season is still open, an excuse is new to its theory and
@@ -93,9 +102,10 @@ their place.
 - Proved: a save adds each accepted decision and no other, and drops none until you start again,
   which drops them all. An ending is found just by going on to the Day with it, and no step of play
   loses one.
-- Only tested: that a save replays to the game that was played, the browser's storage, second tabs,
-  double clicks, the phone layout and the buttons' contrast. The sound's switch is tested, but not
-  what it sounds like.
+- Only tested: that a save replays to the game that was played, the browser's storage, the notice of
+  an unreadable save, second tabs, double clicks, the phone layout, the contrast of the buttons and
+  the depth label, and that a diagram's letters are clear and of one size, with up to thirteen
+  patches. The sound's switch is tested, but not what it sounds like.
 
 ## What was decided
 
@@ -116,9 +126,10 @@ The brief leaves these open.
 - A theory can use each excuse once. A conflict that's open for good is a reason to abandon it.
 - A press in a tab that has missed another tab's play does nothing but bring it up to date.
 - A save that can't be read gives a new game, and a notice that stays until it's dismissed or the
-  player takes a step. Nothing is written until that step, which moves the old text to
+  player takes a step, in any tab. Nothing is written until that step, which moves the old text to
   `ceiling.unread`.
-- On a phone, the ledger needs no sideways scrolling, and the city stays in sight with the gazette.
+- On a phone, the ledger has a card for each fact, and the city stays at the top of the screen while
+  the gazette is open.
 
 ## The code
 
@@ -131,5 +142,6 @@ The brief leaves these open.
 | state.stet | The saved game, which is a seed and a list of decisions. |
 
 The page uses Stet's look, icons, tabs, dialogs, tooltips and data table. It leaves out toasts, since
-each season's report has to stay until it has been read. The tables have no search or filter, which
-could hide a conflict.
+each season's report has to stay until it has been read. The notice of an unreadable save isn't a
+toast either, since one that stays would lie over the dialogs that the player needs. The tables have
+no search or filter, which could hide a conflict.

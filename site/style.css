@@ -29,7 +29,7 @@ h1, h2, h3, p { margin: 0; max-width: none }
 
 .desk { display: flex; flex-direction: column; gap: .8rem; padding: .9rem 1.5rem 1.5rem; max-width: 66rem; width: 100%; margin-inline: auto }
 
-/* A notice is dark, so its buttons keep their own colors. */
+/* A notice may be dark, so its buttons keep their own colors. */
 button:not(.primary, .danger, .ghost, .plain, [role=tab], [role=alert] *, th *) { border: 1px solid var(--faint-ink); background: var(--plate) }
 button:not(.primary, .danger, .ghost, .plain, [role=tab], [role=alert] *, th *, :disabled):hover { background: #fff }
 
