@@ -69,14 +69,16 @@ function inspect(pen, label, all) {
 }
 
 // A frame's write reaches the page as another tab's would.
-function openGame(seed, decisions) {
+async function openGame(seed, decisions) {
+  const heard = new Promise(resolve => addEventListener("storage", resolve, { once: true }))
   const frame = document.body.appendChild(document.createElement("iframe"))
   frame.contentWindow.localStorage.setItem("ceiling", JSON.stringify({ seed, decisions }))
+  await heard
   frame.remove()
 }
 
 async function watchDiagram(school, seed, decisions) {
-  openGame(seed, decisions)
+  await openGame(seed, decisions)
   await waitSeconds(0.5)
   document.querySelector(`.cover.school-${school}`).click()
   await waitSeconds(6)
@@ -95,7 +97,7 @@ async function survey() {
   // These drills are above the Farms, Old Town and the Docks.
   for (const seed of [7, 2, 1782]) {
     for (let seasons = 0; seasons < 10; seasons++) {
-      openGame(seed, Array(seasons).fill({ endorse: "worm" }))
+      await openGame(seed, Array(seasons).fill({ endorse: "worm" }))
       await waitSeconds(2)
     }
   }
