@@ -10,6 +10,9 @@ insults, diagrams of the universe sprout additions, and the city rebuilds for wh
 There are thirteen endings, which depend on what most people expect, where they expect it, and how
 they mean to hail it. Each game has a new drill, and is saved in the browser as you go.
 
+A *telling* is one play of a drill. The **Chronicle** has an entry for each of its decided seasons,
+which you can look back at. Once a telling has reached its Day, you can decide any season again.
+
 It's written in Stet, whose pages are experimental. It has only been tried in Chromium.
 
     stet run --watch     # serves it at http://127.0.0.1:8080, and needs Node 22.15 or later
@@ -39,8 +42,9 @@ given. No rule relies on a check at run time.
 **Every conflict with an observation stays visible.**
 - Proved: each season's news is recorded, and so is each test's result. A fact is marked against a
   theory exactly when it contradicts one of its claims or patches. A patch may turn that mark from
-  "conflict" to "excused", but it stays for the rest of the game. The wrong answers listed with it are
-  just those that the theory has given. No fact, patch or pamphlet is ever withdrawn.
+  "conflict" to "excused", but it stays for the rest of the telling. The wrong answers listed with it
+  are just those that the theory has given. Within a telling, no fact, patch or pamphlet is ever
+  withdrawn.
 - Only tested: that the ledger, the Tests paper, the theory's page and its diagram show those marks.
   All four are read back for all five theories, in one game that has all sixteen facts. That ledger
   is measured at widths from 320 to 1,280 pixels, where no mark is cut off or broken across lines.
@@ -100,16 +104,25 @@ It reports the others afterward, with the place or signal that they've taken up,
   a test costs its price and records its result. A refused decision changes nothing. Each new season
   pays 1 pearl, or 3 if the endorsed theory foresaw its news.
 - Proved: a save adds each accepted decision and no other, and drops none until you start again,
-  which drops them all. An ending is found just by going on to the Day with it, and no step of play
-  loses one.
+  which drops them all, or decide again, which discards an unfinished telling. An ending is found
+  just by going on to the Day with it, and no step of play loses one.
 - Only tested: that a save replays to the game that was played, the browser's storage, the notice of
   an unreadable save, second tabs, double clicks, the phone layout, the contrast of the buttons and
   the depth label, and that a diagram's letters are clear and of one size, with up to thirteen
   patches. The sound's switch is tested, but not what it sounds like.
 
+**A season that you look back at or decide again is exactly as you played it,** with the same drill
+and nothing from later.
+
+**Looking never changes the save, and deciding again never changes or loses a finished telling or a
+found ending.** Deciding again is offered, and the right answers are marked, only once the drill has
+a finished telling.
+
+**Every existing save opens, and plays as before.** One that has reached its Day is telling 1.
+
 ## What was decided
 
-The brief leaves these open.
+The brief and the tickets leave these open.
 - A tie for the most scholars goes to the endorsed theory, and then to the one that's listed first.
 - A conflict counts as two unexplained facts, and a silence as one.
 - An endorsement sways the city directly. It reaches scholars only through their own words, since
@@ -130,6 +143,13 @@ The brief leaves these open.
   `ceiling.unread`.
 - On a phone, the ledger has a card for each fact, and the city stays at the top of the screen while
   the gazette is open.
+- A telling is unfinished until you go on to its Day, even with all ten seasons decided, and has no
+  number until then. One that repeats a listed telling's ten decisions takes that one's number.
+- "Several tellings" means two or more that are listed as finished.
+- While you look back, "New game" goes by the present, and a past Day has no "Play again".
+- Any step, in any tab, chooses the present telling again. Deciding again also opens the endorsed
+  theory. A step in another tab withdraws the question about discarding a telling.
+- The tellings are listed ten to a page. Only the browser's storage limits their number.
 
 ## The code
 
