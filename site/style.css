@@ -49,6 +49,10 @@ button:not(.primary, .danger, .ghost, .plain, [role=tab], [role=alert] *, th *, 
 .register td:has(.verdict-conflict) { background: #f6d5cc }
 .register td:has(.verdict-excused) { background: var(--patched-wash) }
 
+/* On a phone each row is a card, with no headers above it, so each line names its theory. */
+.register .judgment { display: flex; align-items: baseline; width: 100% }
+.register .theory { flex: 0 0 8rem; color: var(--school); line-height: 1.2 }
+
 .school-roof { --school: #47627a }
 .school-crack { --school: #6c4ab0 }
 .school-worm { --school: #b8432c }

@@ -25,7 +25,7 @@ pub view Faculty() {
     <b>"Doubt = unexplained facts + patches + own words to eat,"</b>
     " each times how much they mind it. A conflict counts as two facts."
   </p>
-  <data_table.Table table={@table} label="Doubts" class="register pin-first" cards={false}>
+  <data_table.Table table={@table} label="Doubts" class="register pin-first">
     view cell(chair, field) {
       if School.from_name(field) is some(school) {
         <Reckoning scholar={chair.scholar} school={school}/>
@@ -52,14 +52,17 @@ view Reckoning(scholar: Scholar, school: School) {
   live is_held = @academy.side(scholar) == school
   live is_tempting = not @is_held and @academy.leaning(scholar) == school
 
-  <span
-    class="entry reckoning school-{school.name}"
-    class.held={@is_held}
-    class.tempting={@is_tempting}
-  >
-    <b>{@doubt.total()}</b>
-    if @is_held { " holds" } else if @is_tempting { " tempted" }
-    " "
-    <small>"{@doubt.facts} + {@doubt.patches} + {@doubt.words}"</small>
+  <span class="judgment">
+    <span class="theory narrow-only school-{school.name}">{school.title}</span>
+    <span
+      class="entry reckoning school-{school.name}"
+      class.held={@is_held}
+      class.tempting={@is_tempting}
+    >
+      <b>{@doubt.total()}</b>
+      if @is_held { " holds" } else if @is_tempting { " tempted" }
+      " "
+      <small>"{@doubt.facts} + {@doubt.patches} + {@doubt.words}"</small>
+    </span>
   </span>
 }

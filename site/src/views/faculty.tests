@@ -1,5 +1,6 @@
 import test_tabs { css }
 import ../helpers { open_game }
+import ../rules/fixtures { road_to_every_fact }
 
 with test_tabs
 
@@ -32,4 +33,27 @@ test "those who are shown as tempted leave, and the covers then count them" {
   expect tab.name_of(css(".school-crack > .followers")) == "2 scholars"
   tab.click("Scholars")
   expect (tab.count(css(".tempting")), tab.count(css(".held.school-crack"))) == (0, 2)
+}
+
+// The widths are on both sides of each change in the layout.
+test "at any width, all five doubts of each scholar can be read, with whose they are" {
+  tab = open_game(road_to_every_fact)
+  tab.click("Scholars")
+  for width in [320, 360, 390, 480, 639, 640, 641, 740, 767, 768, 769, 992, 993, 1100, 1280] {
+    tab.resize(width, 800)
+    for part in ["html", ".register", ".register td"] {
+      expect (width, part, tab.overflows_horizontally(css(part))) == (width, part, false)
+    }
+
+    expect (tab.texts(css(".reckoning")).size, tab.texts(css(".held")).size) == (35, 7)
+
+    // A theory is named either above its column or beside each doubt.
+    (headers, labels) = (tab.texts(css("thead th")), tab.texts(css("tbody .theory")))
+    titles = School.all.map(school => Text(school.title))
+    if labels.is_empty() {
+      expect headers[1..] == titles and tab.bounding_box(css("thead")).height > 20.0
+    } else {
+      expect labels == List.filled(7, titles).flat_map(row => row)
+    }
+  }
 }
