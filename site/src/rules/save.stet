@@ -4,6 +4,7 @@ import json { Json }
 import ./drill { Drill }
 import ./ending { Ending, outcome }
 import ./game { Decision, Game }
+import ./telling { Replay, Telling, morning_after }
 
 pub type Save {
   pub readonly seed: u32,
@@ -29,20 +30,15 @@ pub fn Save.new(seed: u32, take decisions: List<Decision> = []) -> Save { Save {
 pub fn Save.game(self) -> Game {
   claim result.drill == Drill.from_seed(@seed)
 
-  var game = Game(Drill.from_seed(@seed))
-  for decision in @decisions {
-    if game.stage is :adjourned(_) {
-      game.go_on() catch _ { never }
-    }
+  game = Replay.of(Drill.from_seed(@seed), @decisions).game
+  if @is_reading { game } else { morning_after(game) }
+}
 
-    game.decide(decision) catch _ { continue }
-  }
-
-  if game.stage is :adjourned(_) and not @is_reading {
-    game.go_on() catch _ { never }
-  }
-
-  game
+// The telling that's being played, or whose Day has come.
+pub fn Save.present(self) -> Telling {
+  drill = Drill.from_seed(@seed)
+  number: Int? = if @game().stage is :over { 1 } else { none }
+  Telling { drill, decisions: Replay.of(drill, @decisions).decisions(), number }
 }
 
 // A refused decision, such as the second of a double click, is dropped.

@@ -84,6 +84,28 @@ test "after every step, a reloaded save is the game that was played" (
   expect save.decisions.size == 10 and save.endings == [outcome(game)]
 }
 
+test "after every step, the entries are just the evenings that were played, and then the Day" (
+  seed: u32,
+  turns: [Turn; 10],
+) {
+  set_time_limit(120s)
+  var save = Save { seed }, game = Game(Drill.from_seed(seed)), seen = List<Game>()
+  for turn in turns {
+    // An older release may have saved a decision that today's rules refuse.
+    if game.refusal(turn.stray) is not none { save.decisions.push(turn.stray) }
+    decision = decision_for(turn.whim, game)
+    save.decide(decision)
+    game.decide(decision)
+    seen.push(game)
+    expect save.present().entries() == seen and save.present().number is none
+
+    save.go_on()
+    game.go_on()
+  }
+
+  expect save.present().entries() == seen + [game] and save.present().number == 1
+}
+
 test "a save from the first release still opens" {
   save = json.decode<Save>(
     `{"seed":1782,"decisions":[{"endorse":"singer"},{"run":"hail"},{"patch":["upstairs","ear"]}],"is_reading":true,"endings":["near_miss"]}`
