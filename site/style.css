@@ -64,6 +64,11 @@ button:not(.primary, .danger, .ghost, .plain, [role=tab], [role=alert] *, th *, 
 .verdict-silent { color: var(--faint-ink) }
 .verdict-conflict { color: var(--bad); font-weight: 700 }
 
+/* Six papers are too many for one row on a phone. */
+@media (max-width: 32rem) {
+  .desk > [role=tablist] { display: grid; grid-template-columns: repeat(3, 1fr) }
+}
+
 @media (max-width: 62rem) {
   :root { --picture-height: min(107vw, 60dvh); --city-height: calc(.36 * var(--picture-height)) }
   html:has(#scene.pinned) { scroll-padding-top: var(--city-height) }

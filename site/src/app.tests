@@ -69,9 +69,10 @@ test "the rules open and close" {
 test "every paper fits a phone" {
   tab = open_game(road_to_hello[..8].map(decision => decision))
   tab.resize(360, 740)
-  for paper in ["Theories", "Tests", "Ledger", "Scholars", "Pamphlets"] {
+  for paper in ["Theories", "Tests", "Ledger", "Scholars", "Pamphlets", "Chronicle"] {
     tab.click(paper)
     expect not tab.overflows_horizontally(css("html"))
+    expect not tab.overflows_horizontally(css("[aria-label=Papers]"))
   }
 }
 

@@ -10,6 +10,7 @@ live slot = storage.slot("ceiling", @first_save, on.outside_change: dismiss_noti
 pub var has_unread_notice = false
 
 pub live game = @slot.value.game()
+pub live present_telling = @slot.value.present()
 pub live seed = @slot.value.seed
 pub live endings = @slot.value.endings
 

@@ -1,6 +1,7 @@
 // The papers on the player's desk, one at a time.
 import widgets/tabs
 import ../rules/theory { School }
+import ./chronicle { Chronicle }
 import ./faculty { Faculty }
 import ./ledger { Ledger }
 import ./press { Press }
@@ -13,6 +14,7 @@ table Paper | title: Str {
   ledger    | "Ledger"
   faculty   | "Scholars"
   press     | "Pamphlets"
+  chronicle | "Chronicle"
 }
 
 pub view Papers() {
@@ -35,6 +37,7 @@ pub view Papers() {
       :ledger => <Ledger/>
       :faculty => <Faculty/>
       :press => <Press/>
+      :chronicle => <Chronicle/>
     }
   </tabs.Panel>
 }

@@ -1,0 +1,38 @@
+// The record of a telling, with an entry for each decided season and for its Day.
+import ../rules/ending { outcome }
+import ../rules/game { Game }
+import ../state
+import ../words/entries { count_text, decision_text, defections_text, entry_title }
+
+pub view Chronicle() {
+  live entries = state.present_telling.entries()
+
+  <div class="chronicle">
+    if @entries.is_empty() {
+      <p class="blank">
+        "Nothing has been decided yet. Each season gets its entry here once it is."
+      </p>
+    }
+    <ol class="entries">
+      for at, entry in @entries key at { <Entry entry={entry}/> }
+    </ol>
+  </div>
+}
+
+view Entry(entry: Game) {
+  <li class="annal">
+    <h3>{entry_title(entry)}</h3>
+    <dl>
+      if entry.stage is :adjourned(minutes) {
+        <Line label="News" text={entry.news().text}/>
+        <Line label="Decision" text={decision_text(minutes.decision, entry)}/>
+        <Line label="Sides" text={defections_text(minutes.defections)}/>
+      } else {
+        <Line label="Ending" text={outcome(entry).title}/>
+      }
+      <Line label="Count" text={count_text(entry)}/>
+    </dl>
+  </li>
+}
+
+view Line(label: Str, text: Str) { <div><dt>{label}</dt><dd>{text}</dd></div> }
