@@ -59,6 +59,18 @@ button:not(.primary, .danger, .ghost, .plain, [role=tab], [role=alert] *, th *, 
 .school-singer { --school: #8a6500 }
 .school-upstairs { --school: #17744e }
 
+/* The answers' colors, in the count and in the Chronicle's chart. */
+.for-nothing { --hue: #9db4c4 }
+.for-collapse { --hue: #b497e8 }
+.for-beast { --hue: #f4806a }
+.for-god { --hue: #f0c04c }
+.for-visitor { --hue: #62d9a2 }
+.for-farms { --hue: #b4d96a }
+.for-town { --hue: #f2b88a }
+.for-docks { --hue: #6cc3f0 }
+.for-lamps { --hue: #fff3b8 }
+.for-drums { --hue: #f59ab0 }
+
 .verdict-fits { color: var(--good) }
 .verdict-excused { color: var(--patched) }
 .verdict-silent { color: var(--faint-ink) }
@@ -66,7 +78,7 @@ button:not(.primary, .danger, .ghost, .plain, [role=tab], [role=alert] *, th *, 
 
 /* Six papers are too many for one row on a phone. */
 @media (max-width: 32rem) {
-  .desk > [role=tablist] { display: grid; grid-template-columns: repeat(3, 1fr) }
+  .desk > [role=tablist] { display: grid; grid-template-columns: repeat(3, 1fr); gap: 0 }
 }
 
 @media (max-width: 62rem) {

@@ -3,15 +3,22 @@ import ../rules/ending { outcome }
 import ../rules/game { Game }
 import ../state
 import ../words/entries { count_text, decision_text, defections_text, entry_title }
+import ./chart { Chart }
 
 pub view Chronicle() {
-  live entries = state.present_telling.entries()
+  live telling = state.present_telling
+  live entries = @telling.entries()
 
   <div class="chronicle">
     if @entries.is_empty() {
       <p class="blank">
         "Nothing has been decided yet. Each season gets its entry here once it is."
       </p>
+    } else {
+      <Chart
+        evenings={@entries.filter(entry => entry.stage is not :over)}
+        truth={if @telling.number is not none { @telling.drill } else { none }}
+      />
     }
     <ol class="entries">
       for at, entry in @entries key at { <Entry entry={entry}/> }

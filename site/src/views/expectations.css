@@ -16,14 +16,3 @@ h3 { font-size: .88rem; font-weight: 400; font-style: italic; color: #a9c4d4 }
 ul { grid-column: 1 / -1; display: flex; flex-wrap: wrap; justify-content: end; gap: 0 .8rem; margin: 0; padding: 0; list-style: none; font-size: .85rem; line-height: 1.2 }
 li { margin: 0; color: var(--hue) }
 .agreed { font-weight: 700 }
-
-.for-nothing { --hue: #9db4c4 }
-.for-collapse { --hue: #b497e8 }
-.for-beast { --hue: #f4806a }
-.for-god { --hue: #f0c04c }
-.for-visitor { --hue: #62d9a2 }
-.for-farms { --hue: #b4d96a }
-.for-town { --hue: #f2b88a }
-.for-docks { --hue: #6cc3f0 }
-.for-lamps { --hue: #fff3b8 }
-.for-drums { --hue: #f59ab0 }
