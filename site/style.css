@@ -19,15 +19,21 @@
   --bad: #a82c22;
   --patched: #8a5a00;
   --patched-wash: #f7e3b5;
+  --world-width: max(22rem, 37%);
+  --banner-height: 0px;
 }
+
+/* Whatever sticks or is scrolled to stays below the banner, while there is one. */
+html:has(#banner) { --banner-height: 3.5rem }
+html { scroll-padding-top: var(--banner-height) }
 
 body { background: var(--paper); color: var(--ink) }
 
 h1, h2, h3, p { margin: 0; max-width: none }
 
-.game { display: grid; grid-template-columns: minmax(22rem, 37%) minmax(0, 1fr); min-height: 100dvh; background: var(--paper); color: var(--ink) }
+.game { display: grid; grid-template-columns: var(--world-width) minmax(0, 1fr); min-height: 100dvh; background: var(--paper); color: var(--ink) }
 
-.desk { display: flex; flex-direction: column; gap: .8rem; padding: .9rem 1.5rem 1.5rem; max-width: 66rem; width: 100%; margin-inline: auto }
+.desk { display: flex; flex-direction: column; gap: .8rem; padding: calc(.9rem + var(--banner-height)) 1.5rem 1.5rem; max-width: 66rem; width: 100%; margin-inline: auto }
 
 /* A notice may be dark, so its buttons keep their own colors. */
 button:not(.primary, .danger, .ghost, .plain, [role=tab], [role=alert] *, th *) { border: 1px solid var(--faint-ink); background: var(--plate) }
@@ -83,7 +89,7 @@ button:not(.primary, .danger, .ghost, .plain, [role=tab], [role=alert] *, th *, 
 
 @media (max-width: 62rem) {
   :root { --picture-height: min(107vw, 60dvh); --city-height: calc(.36 * var(--picture-height)) }
-  html:has(#scene.pinned) { scroll-padding-top: var(--city-height) }
-  .game { display: block }
-  .desk { padding-inline: .9rem }
+  html:has(#scene.pinned) { scroll-padding-top: calc(var(--banner-height) + var(--city-height)) }
+  .game { display: block; padding-top: var(--banner-height) }
+  .desk { padding: .9rem .9rem 1.5rem }
 }

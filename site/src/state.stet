@@ -2,14 +2,21 @@
 import storage
 import ./rules/game { Decision }
 import ./rules/save { Save }
+import ./rules/telling { Look, Telling }
 
 var first_save = Save(new_seed())
-live slot = storage.slot("ceiling", @first_save, on.outside_change: dismiss_notice())
+live slot = storage.slot("ceiling", @first_save, on.outside_change: follow_step())
 
 // Whether to say that the page opened on a save that it couldn't read. A step in any tab ends that.
 pub var has_unread_notice = false
 
-pub live game = @slot.value.game()
+// The entry that's being looked back at, if any. It isn't saved.
+pub var look: Look? = none
+
+pub live present = @slot.value.game()
+
+// The game that the page shows.
+pub live game = if @look is some(look) { look.game() } else { @present }
 pub live present_telling = @slot.value.present()
 pub live seed = @slot.value.seed
 pub live endings = @slot.value.endings
@@ -39,7 +46,27 @@ pub fn start_over() {
 fn take_step(step: pure fn(edit Save)) {
   shown = copy @slot.value
   @slot.change(save => if save == shown { step(edit save) })
+  follow_step()
+  show_bulletin()
+}
+
+// A step in any tab brings this one to the present.
+fn follow_step() {
   dismiss_notice()
+  @look = none
+}
+
+pub fn look_back(telling: Telling, at: Int) {
+  @look = Look.of(telling, at)
+  show_bulletin()
+}
+
+pub fn step_look(steps: Int) {
+  if edit @look is some(look) { look.step(steps) }
+}
+
+pub fn back_to_present() {
+  @look = none
   show_bulletin()
 }
 
@@ -48,7 +75,7 @@ action show_bulletin() {
   restart if running
 
   await next_draw()
-  Window.focus("bulletin")
+  Window.focus(if @look is none { "bulletin" } else { "banner" })
 
   // A gazette may be taller than the room below the city, so it's shown from its headline.
   if @game.stage is :adjourned(_) {

@@ -28,7 +28,8 @@ pub type Scene {
 pub fn Scene.new() -> Scene { Scene {} }
 
 pub fn Scene.follow(edit self, game: Game, seconds: F64) {
-  @meters = approach(@meters, F64(game.depth()), seconds)
+  // The drill is never seen to climb, so an earlier season has it in its place at once.
+  @meters = min(approach(@meters, F64(game.depth()), seconds), F64(game.depth()))
   if game.stage is :over {
     if @ending is none { @ending = outcome(game) }
     @emergence = approach(@emergence, 1.0, seconds / 3.0)

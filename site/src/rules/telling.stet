@@ -45,3 +45,21 @@ pub fn Telling.entries(self) -> List<Game> {
   day = morning_after(game)
   if @number is not none and day.stage is :over { evenings + [day] } else { evenings }
 }
+
+// The entry of a telling that's being looked at.
+pub type Look { pub readonly telling: Telling, entries: List<Game>, pub readonly at: Int }
+  claim 0 <= @at < @entries.size
+
+// Returns none if the telling has no such entry.
+pub fn Look.of(telling: Telling, at: Int) -> Look? {
+  entries = telling.entries()
+  if 0 <= at < entries.size { Look { telling, entries, at } } else { none }
+}
+
+pub fn Look.game(self) -> Game { @entries[@at] }
+
+pub fn Look.can_step(self, steps: Int) -> Bool { 0 <= @at + steps < @entries.size }
+
+pub fn Look.step(edit self, steps: Int) {
+  if @can_step(steps) { @at += steps }
+}

@@ -1,6 +1,7 @@
 // The record of a telling, with an entry for each decided season and for its Day.
 import ../rules/ending { outcome }
 import ../rules/game { Game }
+import ../rules/telling { Telling }
 import ../state
 import ../words/entries { count_text, decision_text, defections_text, entry_title }
 import ./chart { Chart }
@@ -21,14 +22,22 @@ pub view Chronicle() {
       />
     }
     <ol class="entries">
-      for at, entry in @entries key at { <Entry entry={entry}/> }
+      for at, entry in @entries key at { <Entry telling={@telling} at={at} entry={entry}/> }
     </ol>
   </div>
 }
 
-view Entry(entry: Game) {
-  <li class="annal">
-    <h3>{entry_title(entry)}</h3>
+view Entry(telling: Telling, at: Int, entry: Game) {
+  live title = entry_title(entry)
+  live is_shown = state.look is some(look) and look.telling == telling and look.at == at
+
+  <li class="annal" aria-current={@is_shown}>
+    <header>
+      <h3>{@title}</h3>
+      <button class="small" aria-label="Look back: {@title}" on.click={state.look_back(telling, at)}>
+        "Look back"
+      </button>
+    </header>
     <dl>
       if entry.stage is :adjourned(minutes) {
         <Line label="News" text={entry.news().text}/>

@@ -32,7 +32,9 @@ pub view Finale() {
         }
       </ul>
     </div>
-    <button class="primary" on.click={state.start_over()}>"Play again"</button>
+    if state.look is none {
+      <button class="primary" on.click={state.start_over()}>"Play again"</button>
+    }
   </footer>
 }
 

@@ -19,9 +19,11 @@ pub view Gazette(minutes: Minutes) {
       <h2>{@lead.headline}</h2>
       <p class="story">{@lead.story}</p>
     </div>
-    <button class="primary" on.click={state.go_on()}>
-      if @game.season == last_season { "Wait for the Day" } else { "Next season" }
-    </button>
+    if state.look is none {
+      <button class="primary" on.click={state.go_on()}>
+        if @game.season == last_season { "Wait for the Day" } else { "Next season" }
+      </button>
+    }
   </header>
   <ul class="quarrels">
     for at, pamphlet in @printed key at {

@@ -9,7 +9,7 @@ import ./hum { HumSwitch }
 action ask_to_start_over() {
   skip if running
 
-  is_sure = state.game.stage is :over
+  is_sure = state.present.stage is :over
     or await dialog.confirm(
       "Abandon this game?",
       detail: "You will begin again with a different drill. The endings that you have found are kept.",

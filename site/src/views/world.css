@@ -8,5 +8,5 @@ canvas { flex: 1; min-height: 0; width: 100% }
   canvas { display: block; height: var(--picture-height) }
 
   /* While the gazette is open, the picture scrolls away only as far as the city. */
-  .pinned { position: sticky; top: calc(var(--city-height) - var(--picture-height)); z-index: 3 }
+  .pinned { position: sticky; top: calc(var(--banner-height) + var(--city-height) - var(--picture-height)); z-index: 3 }
 }

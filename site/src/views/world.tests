@@ -176,6 +176,20 @@ test "a game is drawn the same, whatever game the tab had before" {
   expect cross_section(tab) == expected
 }
 
+test "looking back from the Day draws that evening's drill and wards, and no fence" {
+  tab = open_game(road_to(:fence))
+  wait(15s)
+  expect has_fence_at(tab, 5.0 / 6.0)
+  tab.click("Chronicle")
+  tab.click("Look back: Season 2")
+  wait(1s)
+  expect has_probe_at(tab, 5.0 / 6.0, 0.14 + 0.032 * 2.0) and not has_fence_at(tab, 5.0 / 6.0)
+  wait(4s)
+  for ward in 0..12 {
+    expect plinth(tab, ward) == if ward == 5 { gold } else { slate }
+  }
+}
+
 // Whether the window shows all of the city, and this part of the gazette below it. The tallest
 // buildings reach 200 units up the picture.
 fn shows_city_and(tab: BrowserTab, part: Str, width: Int, height: Int) -> Bool {

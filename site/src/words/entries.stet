@@ -2,8 +2,13 @@
 import ../rules/academy { Defection }
 import ../rules/findings { Question }
 import ../rules/game { Decision, Game }
+import ../rules/telling { Telling }
 import ./names { excuse_text, name_of }
 import ./shares { day_questions, ranked, shares_of }
+
+pub fn telling_title(telling: Telling) -> Text {
+  if telling.number is some(number) { "Telling {number}" } else { "Unfinished telling" }
+}
 
 pub fn entry_title(entry: Game) -> Text {
   if entry.stage is :over { "The Day" } else { "Season {entry.season}" }

@@ -1,0 +1,31 @@
+// Says that the page shows the past, and leads through it and back.
+import icons { Icon }
+import ../rules/telling { Look }
+import ../state
+import ../words/entries { entry_title, telling_title }
+
+pub view Banner(look: Look) {
+  <section id="banner" class="banner" aria-label="Looking back" tabindex="-1">
+    <p role="status">
+      <small>"Looking back"</small>
+      " "
+      <b>"{telling_title(look.telling)}: {entry_title(look.game())}"</b>
+    </p>
+    <Step look={look} steps={-1} label="Previous entry"><Icon name={icons.chevron_left}/></Step>
+    <Step look={look} steps={1} label="Next entry"><Icon name={icons.chevron_right}/></Step>
+    <button class="primary small" on.click={state.back_to_present()}>"Back to the present"</button>
+  </section>
+}
+
+// It isn't `disabled` at the last step, which would take the focus away from it.
+view Step(look: Look, steps: Int, label: Str, children: view()) {
+  <button
+    class="icon small"
+    aria-label={label}
+    data-tip={label}
+    aria-disabled={not look.can_step(steps)}
+    on.click={state.step_look(steps)}
+  >
+    children()
+  </button>
+}
