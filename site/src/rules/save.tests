@@ -1,4 +1,4 @@
-import ./fixtures { Whim, decision_for, played }
+import ./fixtures { Whim, decision_for, played, road_to_one_short }
 
 fn finish(edit save: Save, decision: Decision) {
   for _ in 0..10 {
@@ -112,4 +112,95 @@ test "a save from the first release still opens" {
   )
   expect save.game().season == 3 and save.game().stage is :adjourned(_)
   expect save.game().academy.forecast(:upstairs).greeting == :drums and save.endings == [:near_miss]
+}
+
+test "a save from before the Chronicle is telling 1 just if it has reached its Day" {
+  save = json.decode<Save>(
+    `{"seed":1782,"decisions":[{"endorse":"roof"},{"patch":["roof","wheels"]},{"endorse":"roof"},{"patch":["upstairs","kettle"]},{"run":"pulse"},{"run":"survey"},{"endorse":"upstairs"},{"patch":["upstairs","anchor"]},{"run":"gong"},{"patch":["worm","attics"]}],"is_reading":false,"endings":[]}`
+  )
+  expect save.tellings()
+    == [Telling { drill: Drill.from_seed(1782), decisions: road_to_one_short, number: 1 }]
+
+  var reading = Save { ..save, is_reading: true }
+  reading.decide_again(reading.present(), 1)
+  expect reading == Save { ..save, is_reading: true } and reading.finished_count() == 0
+}
+
+test "only a season that a listed telling has decided can be decided again" {
+  var save = Save(1782, decisions: road_to_one_short)
+  save.decide_again(save.present(), 4)
+  before = copy save
+  save.decide_again(save.present(), 4)
+  save.decide_again(Save(7, decisions: List.filled(10, :endorse(:worm))).present(), 2)
+  expect save == before and save.game().season == 4
+}
+
+test "a kept telling that today's rules cut short has the entries that it can, and no Day" {
+  var save = Save { seed: 1782, earlier: [[:run(:hail), :endorse(:worm), :endorse(:crack)]] }
+  expect save.tellings()[0].entries().map(entry => entry.season) == [1, 2]
+  save.decide_again(save.tellings()[0], 2)
+  expect save.game() == played([:endorse(:worm)])
+}
+
+// What a player was shown in one telling: each season as it opened, and then each entry.
+data Memory { decisions: List<Decision> = [], mornings: List<Game>, entries: List<Game> = [] }
+
+// Some seasons of play, and then a choice of the telling and the season to decide again. Where a
+// whim is missing the player stands by the Solid Roof, so that some tellings repeat others.
+data Sitting { whims: [Whim?; 2], seasons: u8, stays_reading: Bool, telling: u8, season: u8 }
+
+test "the tellings are those of a player who remembers every screen, and never replays" (
+  seed: u32,
+  sittings: [Sitting; 4],
+) {
+  set_time_limit(240s)
+  var save = Save { seed }, game = Game(Drill.from_seed(seed))
+  var now = Memory { mornings: [game] }, finished = List<Memory>(), endings = Set<Ending>()
+  for sitting in sittings {
+    seasons = if sitting.seasons % 3 == 1 { Int(sitting.seasons) % 11 } else { 10 }
+    for turn in 0..min(seasons, 10 - now.decisions.size) {
+      whim = if turn < 2 { sitting.whims[turn] } else { none }
+      decision = decision_for(whim else :endorse(:roof), game)
+      save.decide(decision)
+      game.decide(decision)
+      now.decisions.push(decision)
+      now.entries.push(game)
+      if turn == seasons - 1 and sitting.stays_reading { break }
+      save.go_on()
+      game.go_on()
+      if game.stage is :over { now.entries.push(game) } else { now.mornings.push(game) }
+    }
+
+    if game.stage is :over {
+      endings.add(outcome(game))
+      if not finished.has(now) { finished.push(now) }
+    }
+
+    save = json.decode<Save>(json.encode(save))
+    listed = if game.stage is :over { finished } else { finished + [now] }
+    tellings = save.tellings()
+    expect tellings.map(telling => telling.entries()) == listed.map(memory => memory.entries)
+    expect tellings.filter_map(telling => telling.number)
+      == List.filled_by(finished.size, at => at + 1)
+    expect listed.find(now) == tellings.find(save.present())
+    expect save.endings == endings.keys()
+
+    at = Int(sitting.telling) % listed.size
+    (source, kept) = (listed[at], Int(sitting.season) % 10)
+    save.decide_again(tellings[at], kept + 1)
+    if not finished.is_empty() and kept < source.decisions.size {
+      game = source.mornings[kept]
+      now = Memory {
+        decisions: source.decisions[..kept],
+        mornings: source.mornings[..=kept],
+        entries: source.entries[..kept],
+      }
+    } else if game.stage is :adjourned(_) {
+      save.go_on()
+      game.go_on()
+      if game.stage is :over { now.entries.push(game) } else { now.mornings.push(game) }
+    }
+
+    expect save.game() == game
+  }
 }

@@ -46,6 +46,15 @@ pub fn Telling.entries(self) -> List<Game> {
   if @number is not none and day.stage is :over { evenings + [day] } else { evenings }
 }
 
+// The first season that both have decided, and decided differently.
+pub fn Telling.differs_from(self, other: Telling) -> Int? {
+  for at in 0..min(@decisions.size, other.decisions.size) {
+    if @decisions[at] != other.decisions[at] { return at + 1 }
+  }
+
+  none
+}
+
 // The entry of a telling that's being looked at.
 pub type Look { pub readonly telling: Telling, entries: List<Game>, pub readonly at: Int }
   claim 0 <= @at < @entries.size
