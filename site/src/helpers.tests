@@ -1,5 +1,5 @@
 import json
-import test_tabs { BoundingBox, BrowserTab, open_blank_tab }
+import test_tabs { BoundingBox, BrowserTab, css, open_blank_tab }
 import ./rules/drill { Drill }
 import ./rules/fixtures { plain_drill }
 import ./rules/game { Decision }
@@ -11,11 +11,34 @@ expect Drill.from_seed(plain_seed) == plain_drill
 
 // Opens the page on a game in which these decisions have been made.
 pub fn open_game(decisions: List<Decision> = [], seed: u32 = plain_seed) -> BrowserTab {
+  open_save(Save(seed, decisions: decisions))
+}
+
+// The save of a player who has played each of these tellings in turn, against the plain drill.
+pub fn save_of(tellings: [List<Decision>]) -> Save {
+  var save = Save(plain_seed)
+  for decisions in tellings {
+    save.decide_again(save.present(), 1)
+    for decision in decisions {
+      save.decide(decision)
+      save.go_on()
+    }
+  }
+
+  save
+}
+
+pub fn open_save(save: Save) -> BrowserTab {
   tab = open_blank_tab()
-  tab.store(:local, "ceiling", json.encode(Save(seed, decisions: decisions)))
+  tab.store(:local, "ceiling", json.encode(save))
   tab.set_frame_rate(2)
   tab.visit("/")
   tab
+}
+
+pub fn choose_telling(tab: BrowserTab, number: Int) {
+  tab.click("Chronicle")
+  tab.click(css(".telling:nth-of-type({number}) input"))
 }
 
 pub fn is_in_window(box: BoundingBox, width: Int, height: Int) -> Bool {

@@ -1,5 +1,6 @@
 // The game in progress, which is kept in the browser's storage.
 import storage
+import ./rules/drill { Season }
 import ./rules/game { Decision }
 import ./rules/save { Save }
 import ./rules/telling { Look, Telling }
@@ -13,11 +14,15 @@ pub var has_unread_notice = false
 // The entry that's being looked back at, if any. It isn't saved.
 pub var look: Look? = none
 
+// The telling whose entries the Chronicle shows, if the player has picked one since the last step.
+var picked: Telling? = none
+pub live chosen = @picked else @slot.value.present()
+
+pub live save = @slot.value
 pub live present = @slot.value.game()
 
 // The game that the page shows.
 pub live game = if @look is some(look) { look.game() } else { @present }
-pub live present_telling = @slot.value.present()
 pub live seed = @slot.value.seed
 pub live endings = @slot.value.endings
 
@@ -36,6 +41,10 @@ pub fn decide(decision: Decision) { take_step(save => save.decide(decision)) }
 
 pub fn go_on() { take_step(save => save.go_on()) }
 
+pub fn decide_again(telling: Telling, season: Season) {
+  take_step(save => save.decide_again(telling, season))
+}
+
 pub fn start_over() {
   next_seed = new_seed()
   take_step(save => save.start_over(next_seed))
@@ -53,8 +62,10 @@ fn take_step(step: pure fn(edit Save)) {
 // A step in any tab brings this one to the present.
 fn follow_step() {
   dismiss_notice()
-  @look = none
+  (@look, @picked) = (none, none)
 }
+
+pub fn choose(telling: Telling) { @picked = telling }
 
 pub fn look_back(telling: Telling, at: Int) {
   @look = Look.of(telling, at)

@@ -22,6 +22,7 @@ const steps: List<(Int, List<Text>)> = [
   (1, ["New game", "Start again"]),
   (10, ["New game"]),
   (10, ["Play again"]),
+  (10, ["Chronicle", "Decide again: Season 3"]),
 ]
 
 test "whatever is pressed in a tab that has fallen behind, it catches up and changes nothing" {

@@ -1,4 +1,5 @@
 .chronicle { display: grid; grid-template-columns: minmax(0, 1fr); gap: .7rem }
+h2 { margin-bottom: -.4rem; font-size: 1.2rem }
 .blank { color: var(--faint-ink); font-style: italic }
 
 .entries { display: grid; gap: .5rem; margin: 0; padding: 0; list-style: none }

@@ -3,14 +3,20 @@ import ../rules/ending { outcome }
 import ../rules/game { Game }
 import ../rules/telling { Telling }
 import ../state
-import ../words/entries { count_text, decision_text, defections_text, entry_title }
+import ../words/entries { count_text, decision_text, defections_text, entry_title, telling_title }
 import ./chart { Chart }
+import ./questions
+import ./tellings { Tellings }
+
+live has_finished = state.save.finished_count() > 0
 
 pub view Chronicle() {
-  live telling = state.present_telling
+  live telling = state.chosen
   live entries = @telling.entries()
 
   <div class="chronicle">
+    <Tellings/>
+    <h2>{telling_title(@telling)}</h2>
     if @entries.is_empty() {
       <p class="blank">
         "Nothing has been decided yet. Each season gets its entry here once it is."
@@ -18,7 +24,7 @@ pub view Chronicle() {
     } else {
       <Chart
         evenings={@entries.filter(entry => entry.stage is not :over)}
-        truth={if @telling.number is not none { @telling.drill } else { none }}
+        truth={if @has_finished { @telling.drill } else { none }}
       />
     }
     <ol class="entries">
@@ -34,9 +40,22 @@ view Entry(telling: Telling, at: Int, entry: Game) {
   <li class="annal" aria-current={@is_shown}>
     <header>
       <h3>{@title}</h3>
-      <button class="small" aria-label="Look back: {@title}" on.click={state.look_back(telling, at)}>
+      <button
+        class="small"
+        aria-label="Look back: {@title}"
+        on.click={state.look_back(telling, at)}
+      >
         "Look back"
       </button>
+      if @has_finished and entry.stage is not :over {
+        <button
+          class="small"
+          aria-label="Decide again: {@title}"
+          on.click={questions.ask_to_decide_again(telling, entry.season)}
+        >
+          "Decide again"
+        </button>
+      }
     </header>
     <dl>
       if entry.stage is :adjourned(minutes) {

@@ -10,6 +10,9 @@ test "each decided season has an entry, with its news, decision, defections and 
   tab = open_game(road_to_one_short[..6].map(decision => decision))
   tab.click("Chronicle")
   expect tab.texts(titles) == List.filled_by(6, at => "Season {at + 1}")
+  expect tab.texts(css(".telling")) == ["Unfinished telling"]
+  expect tab.count(css(".chart .right")) == 0
+  expect tab.texts(css(".annal button")) == List.filled(6, "Look back")
   expect tab.texts(css(".annal:nth-child(5) dd")) == [
     "warm ice",
     "Paid for a test: Listen for a heartbeat. Result: no heartbeat.",

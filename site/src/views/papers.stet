@@ -1,6 +1,7 @@
 // The papers on the player's desk, one at a time.
 import widgets/tabs
 import ../rules/theory { School }
+import ../state
 import ./chronicle { Chronicle }
 import ./faculty { Faculty }
 import ./ledger { Ledger }
@@ -17,10 +18,19 @@ table Paper | title: Str {
   chronicle | "Chronicle"
 }
 
-pub view Papers() {
-  var open = Paper.theories
-  var picked: School? = none
+var open = Paper.theories
+var picked: School? = none
 
+// Opens the endorsed theory, for a new telling.
+pub fn clear_desk() { (@open, @picked) = (:theories, none) }
+
+task follow_drill {
+  restart on state.seed
+
+  clear_desk()
+}
+
+pub view Papers() {
   <tabs.Tabs
     id="papers"
     aria-label="Papers"

@@ -1,5 +1,6 @@
 // How the Chronicle puts a season's decision, its defections and its count.
 import ../rules/academy { Defection }
+import ../rules/ending { outcome }
 import ../rules/findings { Question }
 import ../rules/game { Decision, Game }
 import ../rules/telling { Telling }
@@ -8,6 +9,12 @@ import ./shares { day_questions, ranked, shares_of }
 
 pub fn telling_title(telling: Telling) -> Text {
   if telling.number is some(number) { "Telling {number}" } else { "Unfinished telling" }
+}
+
+// A telling that was edited by hand, or saved under other rules, may no longer reach its Day.
+pub fn ending_text(telling: Telling) -> Text {
+  day = telling.entries().first_where(entry => entry.stage is :over) else return "No ending"
+  outcome(day).title
 }
 
 pub fn entry_title(entry: Game) -> Text {
