@@ -1,7 +1,7 @@
 // The picture of the world, which shows the player what nobody in it can see.
 import browser
 import ../rules/city { Ward, ward_count }
-import ../rules/ending { Ending, outcome }
+import ../rules/ending { Ending }
 import ../rules/forecast { Forecast }
 import ../rules/game { Game }
 import ./arrival { draw_arrival, probe_drop, station_of }
@@ -27,15 +27,12 @@ pub type Scene {
 
 pub fn Scene.new() -> Scene { Scene {} }
 
-pub fn Scene.follow(edit self, game: Game, seconds: F64) {
+// There's an ending only on the Day. Another telling's Day begins afresh if it ends differently.
+pub fn Scene.follow(edit self, game: Game, ending: Ending?, seconds: F64) {
   // The drill is never seen to climb, so an earlier season has it in its place at once.
   @meters = min(approach(@meters, F64(game.depth()), seconds), F64(game.depth()))
-  if game.stage is :over {
-    if @ending is none { @ending = outcome(game) }
-    @emergence = approach(@emergence, 1.0, seconds / 3.0)
-  } else {
-    (@ending, @emergence) = (none, 0.0)
-  }
+  if ending != @ending { (@ending, @emergence) = (ending, 0.0) }
+  if ending is not none { @emergence = approach(@emergence, 1.0, seconds / 3.0) }
 
   for ward, forecast in game.city.wards {
     edit building = @buildings[ward]

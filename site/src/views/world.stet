@@ -3,15 +3,18 @@ import browser
 import ../draw/paint { each_frame }
 import ../draw/scene { Scene }
 import ../rules/drill { ice_meters }
+import ../rules/ending { Ending, outcome }
 import ../state
 import ./expectations { Expectations }
 import ./notice { UnreadSaveNotice }
+
+live ending: Ending? = if state.game.stage is :over { outcome(state.game) } else { none }
 
 fn animate(canvas: HTMLCanvasElement) {
   pen = canvas.get_context("2d") else return
   var scene = Scene()
   await each_frame((time, seconds) => {
-    scene.follow(state.game, seconds)
+    scene.follow(state.game, @ending, seconds)
     scene.draw(pen, state.game, time)
   })
 }

@@ -1,6 +1,6 @@
 import json
 import test_tabs { BoundingBox, BrowserTab, TestColor, css, wait }
-import ../helpers { is_in_window, open_game }
+import ../helpers { choose_telling, is_in_window, open_game, open_save, save_of }
 import ../rules/fixtures { road_to, road_to_every_fact, road_to_hello }
 import ../rules/game { Decision }
 import ../rules/save { Save }
@@ -188,6 +188,20 @@ test "looking back from the Day draws that evening's drill and wards, and no fen
   for ward in 0..12 {
     expect plinth(tab, ward) == if ward == 5 { gold } else { slate }
   }
+}
+
+test "going straight from one telling's Day to another's draws each one's own ending" {
+  set_time_limit(120s)
+  tab = open_save(save_of([road_to(:fence), road_to(:trophy)]))
+  wait(15s)
+  expect not has_fence_at(tab, 5.0 / 6.0)
+  choose_telling(tab, 1)
+  tab.click("Look back: The Day")
+  wait(15s)
+  expect has_fence_at(tab, 5.0 / 6.0)
+  tab.click("Back to the present")
+  wait(15s)
+  expect not has_fence_at(tab, 5.0 / 6.0)
 }
 
 // Whether the window shows all of the city, and this part of the gazette below it. The tallest
