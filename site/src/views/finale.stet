@@ -3,6 +3,7 @@ import ../rules/ending { Consensus, Ending, outcome, voices }
 import ../rules/findings { Question }
 import ../state
 import ../words/endings { epilogue_of }
+import ./questions
 
 pub view Finale() {
   live drill = state.game.drill
@@ -33,7 +34,7 @@ pub view Finale() {
       </ul>
     </div>
     if state.look is none {
-      <button class="primary" on.click={state.start_over()}>"Play again"</button>
+      <button class="primary" on.click={questions.ask_to_start_over()}>"Play again"</button>
     }
   </footer>
 }

@@ -1,25 +1,10 @@
 // The title, the calendar, the purse, and the buttons that aren't moves in the game.
 import icons { Icon }
-import widgets/dialog
 import ../rules/drill { last_season }
 import ../state
 import ./help { Help }
 import ./hum { HumSwitch }
-
-action ask_to_start_over() {
-  skip if running
-
-  is_sure = state.present.stage is :over
-    or await dialog.confirm(
-      "Abandon this game?",
-      detail: "You will begin again with a different drill. The endings that you have found are kept.",
-      accept: "Start again",
-      decline: "Keep playing",
-      is_destructive: true,
-    )
-
-  if is_sure { state.start_over() }
-}
+import ./questions
 
 pub view Masthead() {
   var is_helping = false
@@ -41,7 +26,7 @@ pub view Masthead() {
         class="ghost icon small"
         aria-label="New game"
         data-tip="New game"
-        on.click={ask_to_start_over()}
+        on.click={questions.ask_to_start_over()}
       >
         <Icon name={icons.rotate_ccw}/>
       </button>

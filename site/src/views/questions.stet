@@ -5,6 +5,23 @@ import ../rules/telling { Telling }
 import ../state
 import ./papers { clear_desk }
 
+pub action ask_to_start_over() {
+  skip if running
+
+  (is_over, finished) = (state.present.stage is :over, state.save.finished_count())
+  loss = if finished == 0 { "" } else { ", and lose {finished.with_noun("finished telling")} of this one" }
+  is_sure = (is_over and finished == 1)
+    or await dialog.confirm(
+      if is_over { "Leave this drill?" } else { "Abandon this game?" },
+      detail: "You will begin again with a different drill{loss}. The endings that you have found are kept.",
+      accept: "Start again",
+      decline: "Keep playing",
+      is_destructive: true,
+    )
+
+  if is_sure { state.start_over() }
+}
+
 pub action ask_to_decide_again(telling: Telling, season: Season) {
   skip if running
 
@@ -26,5 +43,6 @@ pub action ask_to_decide_again(telling: Telling, season: Season) {
 task withdraw_questions {
   restart on state.save
 
+  ask_to_start_over.stop()
   ask_to_decide_again.stop()
 }

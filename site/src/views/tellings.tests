@@ -1,8 +1,9 @@
 import json
-import test_tabs { BrowserTab, css, open_tab }
-import ../helpers { choose_telling, open_game, open_save, save_of }
+import test_tabs { BrowserTab, css, open_tab, role }
+import ../helpers { choose_telling, open_game, open_save, plain_seed, save_of }
 import ../rules/fixtures { late_road_to_hello, road_to_one_short, road_to_speech }
 import ../rules/game { Decision }
+import ../rules/save { Save }
 import ../rules/theory { School }
 
 with test_tabs
@@ -192,4 +193,39 @@ test "many tellings are listed a page at a time, from the page of the chosen one
   tab.click("Look back: Season 10")
   expect tab.texts(css("#banner b")) == ["Telling 2: Season 10"]
   expect tab.texts(headline) == ["The Academy backs the Great Crack"]
+}
+
+test "on the Day, starting again asks if several tellings would go, and keeps only the endings" {
+  button = each("Play again", role(:button, "New game"))
+  tab = open_save(save_of(three_roads))
+  saved = tab.stored(:local, "ceiling")
+  tab.click(button)
+  expect tab.has_text(css("dialog"), "and lose 3 finished tellings of this one.")
+  tab.click("Keep playing")
+  expect tab.stored(:local, "ceiling") == saved
+
+  tab.click(button)
+  tab.click("Start again")
+  tab.click("Chronicle")
+  expect tab.texts(css(".season")) == ["Season 1 of 10"]
+  expect tab.count(css(".annal")) == 0 and tab.texts(listed) == ["Unfinished telling"]
+  save = json.decode<Save>(tab.stored(:local, "ceiling") else "")
+  expect save.seed != plain_seed and save.endings == [:wrong_door, :reception, :hello]
+}
+
+test "one telling goes without a question, even if it was played twice" {
+  button = each("Play again", "New game")
+  tab = open_save(save_of([road_to_one_short, road_to_one_short]))
+  tab.click(button)
+  expect tab.count(css("dialog")) == 0 and tab.texts(css(".season")) == ["Season 1 of 10"]
+}
+
+test "New game asks about an unfinished telling while a Day is looked at, until another tab plays" {
+  tab = open_save(save_of([road_to_one_short, [:endorse(:worm)]]))
+  choose_telling(tab, 1)
+  tab.click("Look back: The Day")
+  tab.click("New game")
+  expect tab.texts(css("dialog h2")) == ["Abandon this game?"]
+  open_tab("/").click("Stand by the Worm")
+  expect tab.count(css("dialog")) == 0 and tab.is_visible("Next season")
 }
