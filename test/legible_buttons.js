@@ -25,11 +25,12 @@ function contrastOf(button) {
   return contrast(blend(behind), blend([...behind, getComputedStyle(button).color]))
 }
 
-// Between them, these presses open each dialog, the tests, a gazette and the Day.
+// Between them, these presses open each dialog, the tests, a gazette, the Day and the Chronicle.
 const presses = [
   "How to play", "To the Academy", "New game", "Keep playing", "Attach an excuse", "Cancel", "Tests",
   "Theories", ...Array(9).fill(["Stand by the Solid Roof", "Next season"]).flat(),
-  "Stand by the Solid Roof", "Wait for the Day", "Play again", "Dismiss",
+  "Stand by the Solid Roof", "Wait for the Day", "Open the Chronicle", "Look back: Season 2",
+  "Back to the present", "Play again", "Dismiss",
 ]
 
 async function survey() {

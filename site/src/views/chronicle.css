@@ -1,4 +1,4 @@
-.chronicle { display: grid; grid-template-columns: minmax(0, 1fr); gap: .7rem }
+.chronicle { display: grid; grid-template-columns: minmax(0, 1fr); gap: .7rem; outline: none; scroll-margin-top: 6.5rem }
 h2 { margin-bottom: -.4rem; font-size: 1.2rem }
 .blank { color: var(--faint-ink); font-style: italic }
 

@@ -14,7 +14,7 @@ pub view Chronicle() {
   live telling = state.chosen
   live entries = @telling.entries()
 
-  <div class="chronicle">
+  <section id="chronicle" class="chronicle" aria-label="Tellings and their entries" tabindex="-1">
     <Tellings/>
     <h2>{telling_title(@telling)}</h2>
     if @entries.is_empty() {
@@ -30,7 +30,7 @@ pub view Chronicle() {
     <ol class="entries">
       for at, entry in @entries key at { <Entry telling={@telling} at={at} entry={entry}/> }
     </ol>
-  </div>
+  </section>
 }
 
 view Entry(telling: Telling, at: Int, entry: Game) {

@@ -3,6 +3,7 @@ import ../rules/ending { Consensus, Ending, outcome, voices }
 import ../rules/findings { Question }
 import ../state
 import ../words/endings { epilogue_of }
+import ./papers { open_chronicle }
 import ./questions
 
 pub view Finale() {
@@ -33,6 +34,7 @@ pub view Finale() {
         }
       </ul>
     </div>
+    <button on.click={open_chronicle()}>"Open the Chronicle"</button>
     if state.look is none {
       <button class="primary" on.click={questions.ask_to_start_over()}>"Play again"</button>
     }

@@ -41,6 +41,22 @@ pub view Help(on.close) {
         "One ward rebuilds for the theory with the most scholars, and one for yours. No ward is rebuilt twice in a season, so a job is dropped if no other ward needs it. A ward keeps what it expected when it was built, so news takes seasons to spread."
       </li>
     </ul>
+    <h3>"The Chronicle"</h3>
+    <ul>
+      <li>
+        "A " <b>"telling"</b>
+        " is one play of a drill. The Chronicle has an entry for each season that you have decided, and a chart of the count."
+      </li>
+      <li>
+        <b>"Look back"</b>
+        " at any entry to see everything as it was that evening. Looking changes nothing."
+      </li>
+      <li>
+        "Once a telling has reached its Day, the chart marks the right answers, and you can "
+        <b>"decide again"</b>
+        " from any season, against the same drill. Finished tellings are kept until you start a new game, but an unfinished one is discarded."
+      </li>
+    </ul>
     <details>
       <summary>"A hint"</summary>
       <p>

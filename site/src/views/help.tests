@@ -9,3 +9,10 @@ test "on a phone, the rules open at their beginning" {
   tab.click("How to play")
   expect tab.bounding_box(css("dialog h2")).y >= 0.0
 }
+
+test "the rules explain the Chronicle" {
+  tab = open_game()
+  tab.click("How to play")
+  expect tab.texts(css("dialog h3")).has("The Chronicle")
+  expect tab.has_text(css("dialog"), "you can decide again from any season, against the same drill")
+}

@@ -24,6 +24,14 @@ var picked: School? = none
 // Opens the endorsed theory, for a new telling.
 pub fn clear_desk() { (@open, @picked) = (:theories, none) }
 
+// Opens the Chronicle at the telling that the page shows.
+pub fn open_chronicle() {
+  @open = :chronicle
+  state.choose(state.look?.telling else state.save.present())
+  Window.focus("chronicle")
+  Window.scroll_to("chronicle")
+}
+
 task follow_drill {
   restart on state.seed
 

@@ -1,9 +1,10 @@
 import json
 import test_tabs { BrowserTab, css, open_tab, role }
-import ../helpers { choose_telling, open_game, open_save, plain_seed, save_of }
-import ../rules/fixtures { late_road_to_hello, road_to_one_short, road_to_speech }
+import ../helpers { choose_telling, is_in_window, open_game, open_save, plain_seed, save_of }
+import ../rules/fixtures { late_road_to_hello, played, road_to_one_short, road_to_speech }
 import ../rules/game { Decision }
 import ../rules/save { Save }
+import ../rules/scholars { Scholar }
 import ../rules/theory { School }
 
 with test_tabs
@@ -228,4 +229,61 @@ test "New game asks about an unfinished telling while a Day is looked at, until 
   expect tab.texts(css("dialog h2")) == ["Abandon this game?"]
   open_tab("/").click("Stand by the Worm")
   expect tab.count(css("dialog")) == 0 and tab.is_visible("Next season")
+}
+
+test "the button beside an ending opens the Chronicle at that ending's telling" {
+  (width, height) = each((390, 800), (1280, 800))
+  tab = open_save(save_of(three_roads))
+  tab.resize(width, height)
+  tab.press_in("Open the Chronicle", "enter")
+  expect tab.texts(chosen) == ["Telling 3"] and tab.is_focused(css("#chronicle"))
+  expect is_in_window(tab.bounding_box(css(".tellings")), width, height)
+
+  choose_telling(tab, 1)
+  tab.click("Look back: The Day")
+  choose_telling(tab, 2)
+  tab.click("Ledger")
+  tab.click("Open the Chronicle")
+  expect tab.texts(chosen) == ["Telling 1"]
+}
+
+test "a season can be decided again by keyboard alone" {
+  tab = open_save(save_of([road_to_one_short, road_to_speech, [:endorse(:worm)]]))
+  tab.press_in("Theories", "end")
+  for _ in 0..5 {
+    if not tab.is_focused(css(".telling:has(:checked) input")) { tab.press("tab") }
+  }
+
+  for key in ["up", "tab", "tab", "tab", "tab"] { tab.press(key) }
+  expect tab.texts(chosen) == ["Telling 2"] and tab.is_focused("Decide again: Season 2")
+  for key in ["enter", "escape"] { tab.press(key) }
+  expect tab.is_focused("Decide again: Season 2")
+  tab.press("enter")
+  tab.press_in("Discard it", "enter")
+  expect tab.texts(endorsed) == ["The Solid Roof"] and tab.is_focused(css("#bulletin"))
+}
+
+test "on a phone, the Chronicle and a past season's doubts are read without scrolling sideways" {
+  width = each(390, 320)
+  tab = open_save(save_of(three_roads))
+  tab.resize(width, 800)
+  choose_telling(tab, 1)
+  tab.click("Look back: Season 10")
+  for part in [
+    "html", "[aria-label=Papers]", ".telling", ".chart", ".plot", ".annal", ".annal dd",
+  ] {
+    expect (part, tab.overflows_horizontally(css(part))) == (part, false)
+  }
+
+  tab.click("Scholars")
+  doubts = tab.bounding_boxes(css(".reckoning"))
+  expect doubts.size == 35 and doubts.all(box => 0.0 <= box.x and box.x + box.width <= F64(width))
+  academy = played(road_to_one_short).academy
+  for row, scholar in Scholar.all {
+    expect tab.is_visible(css("tr:nth-child({row + 1}) .held.school-{academy.side(scholar).name}"))
+  }
+
+  expect not tab.overflows_horizontally(css(".register"))
+  tab.scroll_by(css("#banner"), 0.0, 5000.0)
+  expect is_in_window(tab.bounding_box(css("#banner")), width, 800)
 }
