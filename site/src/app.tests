@@ -1,6 +1,6 @@
 import test_tabs { css, open_blank_tab, open_tab }
-import ./helpers { open_game }
-import ./rules/fixtures { road_to_hello }
+import ./helpers { open_game, open_save, save_of }
+import ./rules/fixtures { road_to_hello, road_to_one_short }
 
 with test_tabs
 
@@ -91,4 +91,12 @@ test "in a small window, every dialog opens with its heading in sight" {
 test "nothing breaks under random clicks" {
   set_time_limit(120s)
   open_game().run_random_steps(60)
+}
+
+test "nothing breaks under random clicks in the Chronicle" {
+  set_time_limit(120s)
+  tab = open_save(save_of([road_to_one_short, road_to_hello]))
+  tab.click("Chronicle")
+  tab.click("Look back: Season 6")
+  tab.run_random_steps(60)
 }

@@ -1,6 +1,8 @@
+import json
 import test_tabs { BrowserTab, css, open_tab, role }
-import ../helpers { is_in_window, open_game }
-import ../rules/fixtures { road_to_one_short }
+import ../helpers { choose_telling, is_in_window, open_game, plain_seed, save_of }
+import ../rules/fixtures { late_road_to_hello, road_to_one_short }
+import ../rules/save { Save }
 import ../rules/theory { School }
 
 with test_tabs
@@ -143,4 +145,42 @@ test "the banner is in sight on any screen, wherever the page is scrolled to" {
   tab.press("tab")
   expect tab.is_focused(role(:button, "Previous entry"))
     and tab.bounding_box(css(".chart")).y == place
+}
+
+// All that the page says of a game, leaving out the endings found and the buttons that go on.
+fn words_on(tab: BrowserTab) -> List<Text> {
+  var words = [tab.name_of(css("#scene"))]
+    + tab.texts(css(".expectations, .masthead p, .bulletin :is(h2, p, dd, .quarrels)"))
+  for paper in ["Theories", "Tests", "Ledger", "Scholars", "Pamphlets"] {
+    tab.click(paper)
+    words += tab.texts(css(".papers"))
+  }
+
+  words
+}
+
+test "each entry of an earlier telling reads, on every paper, as it did when it was played" {
+  set_time_limit(240s)
+  tab = open_game()
+  var save = Save(plain_seed), evenings = List<List<Text>>()
+  for decision in road_to_one_short {
+    save.go_on()
+    save.decide(decision)
+    tab.store(:local, "ceiling", json.encode(save))
+    evenings.push(words_on(tab))
+  }
+
+  tab.click("Wait for the Day")
+  evenings.push(words_on(tab))
+
+  later = json.encode(save_of([road_to_one_short, late_road_to_hello]))
+  tab.store(:local, "ceiling", later)
+  choose_telling(tab, 1)
+  tab.click("Look back: The Day")
+  for evening in reverse evenings {
+    expect words_on(tab) == evening
+    if evening != evenings[0] { tab.click(role(:button, "Previous entry")) }
+  }
+
+  expect tab.stored(:local, "ceiling") == later
 }
