@@ -93,6 +93,7 @@ pub const road_to_one_short: List<Decision> = [
 
 // The first of these differs from that road only in season 10, and the second from season 5.
 pub const road_to_speech: List<Decision> = road_to_one_short[..9] + [Decision.endorse(:upstairs)]
+
 pub const late_road_to_hello: List<Decision> = road_to_one_short[..4] + [
   Decision.endorse(:upstairs), :run(:survey), :run(:hail), :patch(:upstairs, :anchor),
   :patch(:upstairs, :ear), :endorse(:upstairs),

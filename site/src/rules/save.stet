@@ -1,10 +1,12 @@
 // A saved game is its seed and the decisions of each telling. The rest is worked out again, so even
 // a save that has been edited by hand can't break a rule.
 import json { Json }
-import ./drill { Drill, Season }
+import ./drill { Drill, Season, last_season }
 import ./ending { Ending, outcome }
 import ./game { Decision, Game }
-import ./telling { Replay, Telling, morning_after }
+import ./telling {
+  Replay, Telling, accepted, ends_accepted, evenings_of, opening_after, the_past_plays_again,
+}
 
 pub type Save {
   pub readonly seed: u32,
@@ -25,6 +27,38 @@ pub type Save {
   claim every method except [start_over, decide_again] {
     every at, decision in old @decisions { @decisions.get(at) == decision }
   }
+  // Nor does anything else change, lose or renumber a finished telling, and none is listed twice.
+  claim every method except [start_over] {
+    every at, decisions in (old self).listed() { @listed().get(at) == decisions }
+  }
+  claim every method {
+    if are_different((old self).listed()) { are_different(@listed()) }
+  }
+
+// The present telling's decisions, and the evening of each.
+spec fn Save.made(self) -> [Decision] { accepted(Drill.from_seed(@seed), @decisions) }
+spec fn Save.evenings(self) -> [Game] { evenings_of(Drill.from_seed(@seed), @decisions) }
+
+spec fn Save.is_evening(self) -> Bool {
+  @is_reading and ends_accepted(Drill.from_seed(@seed), @decisions)
+}
+
+spec fn Save.is_over(self) -> Bool { @evenings().size == last_season and not @is_evening() }
+
+// The finished tellings' decisions. The present one is among them once its Day has come.
+spec fn Save.listed(self) -> [[Decision]] {
+  if @is_over() { with_once(@earlier, @made()) } else { @earlier }
+}
+
+spec fn with_once(tellings: [[Decision]], decisions: [Decision]) -> [[Decision]] {
+  if tellings.has(decisions) { tellings } else { tellings + [decisions] }
+}
+
+spec fn are_different(tellings: [[Decision]]) -> Bool {
+  every later in 0..tellings.size {
+    every former in 0..later { tellings[former] != tellings[later] }
+  }
+}
 
 pub Save is Json
 
@@ -33,28 +67,59 @@ pub fn Save.new(seed: u32, take decisions: List<Decision> = []) -> Save { Save {
 pub fn Save.game(self) -> Game {
   claim result.drill == Drill.from_seed(@seed)
 
-  game = Replay.of(Drill.from_seed(@seed), @decisions).game
-  if @is_reading { game } else { morning_after(game) }
+  claim (result.stage is :over) == @is_over()
+  claim result
+    == if @is_evening() {
+      @evenings()[@evenings().size - 1]
+    } else {
+      opening_after(result.drill, @evenings())
+    }
+
+  drill = Drill.from_seed(@seed)
+  replay = Replay.of(drill, @decisions)
+  if @is_reading and replay.was_last_accepted { return replay.evenings[replay.evenings.size - 1] }
+  opening_after(drill, replay.evenings)
 }
 
 // The telling that's being played, or whose Day has come.
 pub fn Save.present(self) -> Telling {
+  claim result.drill == Drill.from_seed(@seed) and result.decisions == @made()
+  claim evenings_of(result.drill, result.decisions) == @evenings()
+  claim if result.number is some(number) {
+    @is_over() and @listed().get(number - 1) == @made()
+  } else {
+    not @is_over()
+  }
+
   drill = Drill.from_seed(@seed)
-  decisions = Replay.of(drill, @decisions).decisions()
+  decisions = Replay.of(drill, @decisions).decisions
+  proof the_past_plays_again(drill, @decisions, decisions.size)
   if @game().stage is not :over { return Telling { drill, decisions } }
   Telling { drill, decisions, number: 1 + (@earlier.find(decisions) else @earlier.size) }
 }
 
-// The decisions of each finished telling. The present one is among them once its Day has come.
 fn Save.finished(self) -> List<List<Decision>> {
+  claim result == @listed()
+
   present = @present()
   if present.number == @earlier.size + 1 { @earlier + [present.decisions] } else { @earlier }
 }
 
-pub fn Save.finished_count(self) -> Int { @finished().size }
+pub fn Save.finished_count(self) -> Int {
+  claim result == @listed().size
+
+  @finished().size
+}
 
 // The finished tellings in order, and then the present one if it's unfinished.
 pub fn Save.tellings(self) -> List<Telling> {
+  claim result.size == @listed().size + Int(not @is_over())
+  claim every at, decisions in @listed() {
+    result[at] == Telling { drill: Drill.from_seed(@seed), decisions, number: at + 1 }
+  }
+
+  claim result.get((@present().number else result.size) - 1) == @present()
+
   (finished, present) = (@finished(), @present())
   numbered = List.filled_by(finished.size, at => Telling {
     drill: present.drill,
@@ -73,15 +138,34 @@ pub fn Save.decide(edit self, decision: Decision) {
     identical(self, old self)
   }
 
-  claim @endings == old @endings
+  claim @endings == old @endings and @listed() == (old self).listed()
+
+  // The season's entry is the game just as it's now shown, and the earlier ones stay as they were.
+  claim if (old self).game().refusal(decision) is none and @game() returns game {
+    @evenings() == (old self).evenings() + [game]
+  }
 
   if @game().refusal(decision) is not none { return }
+  spec (drill, before) = (Drill.from_seed(@seed), @evenings())
+  prove not @is_evening()
+  prove @game() == opening_after(drill, before)
   @decisions.push(decision)
   @is_reading = true
+  prove @decisions[..@decisions.size - 1] == old @decisions
+  prove if Replay.of(drill, @decisions) returns replay { replay.was_last_accepted }
 }
 
 pub fn Save.go_on(edit self) {
   claim @decisions == old @decisions and not @is_reading
+
+  // Going on to the Day finishes the telling, which is listed last unless it's a repeat.
+  claim @evenings() == (old self).evenings()
+  claim @listed()
+    == if @evenings().size == last_season {
+      with_once((old self).listed(), @made())
+    } else {
+      (old self).listed()
+    }
 
   // An ending is found by coming to the Day with it, and in no other way.
   claim every ending: Ending {
@@ -97,16 +181,36 @@ pub fn Save.go_on(edit self) {
 // Begins a new telling, with the decisions that this one made before the season. Nothing happens
 // until a telling has been finished, or if this one isn't listed or has no entry for the season.
 pub fn Save.decide_again(edit self, telling: Telling, season: Season) {
+  spec evenings = evenings_of(telling.drill, telling.decisions)
+  spec is_offered =
+    (old self).listed().size > 0 and (old self).tellings().has(telling) and season <= evenings.size
+  claim if not is_offered { identical(self, old self) }
+  claim @listed() == (old self).listed() and @endings == old @endings
+
+  // The season opens as it did after the evenings before it, which are the new telling's entries.
+  claim if is_offered { @evenings() == evenings[..season - 1] }
+  claim if is_offered and @game() returns game {
+    game.drill == telling.drill
+      and game.season == season
+      and game.stage is :deciding
+      and game == opening_after(telling.drill, evenings[..season - 1])
+  }
+
   finished = @finished()
-  decisions = Replay.of(telling.drill, telling.decisions).decisions()
+  decisions = Replay.of(telling.drill, telling.decisions).decisions
   if finished.is_empty() or not @tellings().has(telling) or season > decisions.size { return }
+  proof the_past_plays_again(telling.drill, telling.decisions, season - 1)
   @earlier = finished
   @decisions = decisions[..season - 1]
   @is_reading = false
+  prove telling.drill == Drill.from_seed(@seed)
+  prove @evenings() == evenings[..season - 1]
+  prove @evenings().size == season - 1 and not @is_evening()
 }
 
 pub fn Save.start_over(edit self, seed: u32) {
   claim @seed == seed and @decisions.is_empty() and @endings == old @endings
+  claim @listed().is_empty()
 
   self = Save { seed, endings: @endings, earlier: [] }
 }

@@ -9,7 +9,12 @@ pub action ask_to_start_over() {
   skip if running
 
   (is_over, finished) = (state.present.stage is :over, state.save.finished_count())
-  loss = if finished == 0 { "" } else { ", and lose {finished.with_noun("finished telling")} of this one" }
+  loss = if finished == 0 {
+    ""
+  } else {
+    ", and lose {finished.with_noun("finished telling")} of this one"
+  }
+
   is_sure = (is_over and finished == 1)
     or await dialog.confirm(
       if is_over { "Leave this drill?" } else { "Abandon this game?" },

@@ -37,6 +37,7 @@ pub fn shares_of(game: Game) -> List<Share> {
 
 // The answers that somebody gives to the question, with the commonest first.
 pub fn ranked(shares: [Share], question: Question) -> List<Share> {
-  shares.filter(share => share.finding.question == question and share.count > 0)
+  shares
+    .filter(share => share.finding.question == question and share.count > 0)
     .sorted_by(share => -share.count)
 }
