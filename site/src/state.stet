@@ -65,18 +65,28 @@ fn follow_step() {
   (@look, @picked) = (none, none)
 }
 
-pub fn choose(telling: Telling) { @picked = telling }
+pub fn choose(telling: Telling) {
+  claim never uses Storage
+
+  @picked = telling
+}
 
 pub fn look_back(telling: Telling, at: Int) {
+  claim never uses Storage
+
   @look = Look.of(telling, at)
   show_bulletin()
 }
 
 pub fn step_look(steps: Int) {
+  claim never uses Storage
+
   if edit @look is some(look) { look.step(steps) }
 }
 
 pub fn back_to_present() {
+  claim never uses Storage
+
   @look = none
   show_bulletin()
 }
