@@ -106,6 +106,26 @@ test "after every step, the entries are just the evenings that were played, and 
   expect save.present().entries() == seen + [game] and save.present().number == 1
 }
 
+test "any save opens on the game that it did before the Chronicle" (
+  seed: u32,
+  turns: [Turn; 11],
+  seasons: u8,
+  is_reading: Bool,
+) {
+  set_time_limit(120s)
+  var decisions = List<Decision>(), game = Game(Drill.from_seed(seed))
+  for turn in turns[..Int(seasons) % 12] {
+    if game.stage is :adjourned(_) { game.go_on() }
+    decision = if turn.goes_on_twice { turn.stray } else { decision_for(turn.whim, game) }
+    decisions.push(decision)
+    if game.refusal(decision) is none { game.decide(decision) }
+  }
+
+  if game.stage is :adjourned(_) and not is_reading { game.go_on() }
+  save = Save { seed, decisions, is_reading }
+  expect save.game() == game and save.finished_count() == Int(game.stage is :over)
+}
+
 test "a save from the first release still opens" {
   save = json.decode<Save>(
     `{"seed":1782,"decisions":[{"endorse":"singer"},{"run":"hail"},{"patch":["upstairs","ear"]}],"is_reading":true,"endings":["near_miss"]}`
