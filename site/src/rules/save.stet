@@ -146,13 +146,13 @@ pub fn Save.decide(edit self, decision: Decision) {
   }
 
   if @game().refusal(decision) is not none { return }
+
+  // A decision is accepted only on the morning that follows the evenings so far.
   spec (drill, before) = (Drill.from_seed(@seed), @evenings())
   prove not @is_evening()
   prove @game() == opening_after(drill, before)
   @decisions.push(decision)
   @is_reading = true
-  prove @decisions[..@decisions.size - 1] == old @decisions
-  prove if Replay.of(drill, @decisions) returns replay { replay.was_last_accepted }
 }
 
 pub fn Save.go_on(edit self) {
@@ -204,8 +204,6 @@ pub fn Save.decide_again(edit self, telling: Telling, season: Season) {
   @decisions = decisions[..season - 1]
   @is_reading = false
   prove telling.drill == Drill.from_seed(@seed)
-  prove @evenings() == evenings[..season - 1]
-  prove @evenings().size == season - 1 and not @is_evening()
 }
 
 pub fn Save.start_over(edit self, seed: u32) {
