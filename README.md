@@ -17,7 +17,7 @@ It's written in Stet, whose pages are experimental. It has only been tried in Ch
 
     stet run --watch     # serves it at http://127.0.0.1:8080, and needs Node 22.15 or later
     stet prove           # proves the claims
-    stet test --scripts  # runs the tests, some of them in Chromium, and two in Python
+    stet test --scripts  # runs the tests, some of them in Chromium, and three in Python
     stet release         # writes the site to site/dist
 
 ## The rules that it keeps
@@ -60,6 +60,7 @@ given. No rule relies on a check at run time.
   own that isn't the endorsed one.
 - Only tested, against a plain model: whether a scholar patches, who does and with what, which of
   two equal rivals a scholar joins, who insults whom, and that a debate prints nothing else.
+- Only tested: that the Scholars paper shows all their doubts, at widths from 320 to 1,280 pixels.
 
 **The drill's true progress never depends on what anyone believes.**
 - Proved: the seed settles the drill, nothing in a game changes it, and only starting again changes a
@@ -111,14 +112,29 @@ It reports the others afterward, with the place or signal that they've taken up,
   the depth label, and that a diagram's letters are clear and of one size, with up to thirteen
   patches. The sound's switch is tested, but not what it sounds like.
 
-**A season that you look back at or decide again is exactly as you played it,** with the same drill
-and nothing from later.
+**A season that you look back at or decide again is exactly as you played it.**
+- Proved: each decision adds one entry, which is the whole game as it stood that evening, and leaves
+  the earlier ones alone. A finished telling's last entry is its Day. Looking gives the entry that
+  was asked for, and steps only within its telling.
+- Proved: deciding again opens that season, undecided, on the same drill and just as it opened
+  before. The new telling has the entries before that one, and no others.
+- Only tested: that the page shows that game and allows no decision in it. The count, the purse, the
+  bulletin and five papers are read back for all eleven entries of one telling. The picture, the
+  entries' words, the chart, its marks and the banner are tested in a few games.
 
-**Looking never changes the save, and deciding again never changes or loses a finished telling or a
-found ending.** Deciding again is offered, and the right answers are marked, only once the drill has
-a finished telling.
+**Looking never changes the save, and deciding again loses nothing that's finished.**
+- Proved: a telling is listed just by going on to its Day, last, unless its ten decisions are there
+  already. Only starting again changes, renumbers or drops a finished telling, and it drops them all.
+  Deciding again keeps the endings found, and does nothing until a telling has been finished. The
+  season given as the first to differ between two tellings is the first.
+- Checked by the compiler: the code that looks back, steps, returns and chooses a telling never
+  touches the browser's storage.
+- Only tested: the list on the page, the questions before a telling is discarded or several are
+  cleared, other tabs, the keyboard, the phone layout, and a save with 20,000 tellings.
 
-**Every existing save opens, and plays as before.** One that has reached its Day is telling 1.
+**Every existing save opens, and plays as before.**
+- Only tested: that one opens on the same game, even with decisions that today's rules refuse, and
+  is telling 1 just if it has reached its Day. Opening it writes nothing.
 
 ## What was decided
 
@@ -141,27 +157,31 @@ The brief and the tickets leave these open.
 - A save that can't be read gives a new game, and a notice that stays until it's dismissed or the
   player takes a step, in any tab. Nothing is written until that step, which moves the old text to
   `ceiling.unread`.
-- On a phone, the ledger has a card for each fact, and the city stays at the top of the screen while
-  the gazette is open.
+- On a phone, the ledger has a card for each fact and the Scholars paper one for each scholar. The
+  city stays at the top of the screen while the gazette is open.
 - A telling is unfinished until you go on to its Day, even with all ten seasons decided, and has no
   number until then. One that repeats a listed telling's ten decisions takes that one's number.
 - "Several tellings" means two or more that are listed as finished.
 - While you look back, "New game" goes by the present, and a past Day has no "Play again".
 - Any step, in any tab, chooses the present telling again. Deciding again also opens the endorsed
-  theory. A step in another tab withdraws the question about discarding a telling.
-- The tellings are listed ten to a page. Only the browser's storage limits their number.
+  theory. A step in another tab withdraws an open question about deciding again or starting again.
+- The tellings are listed ten to a page. Only the browser's storage limits their number, to about
+  20,000. The unfinished one also says where it differs from telling 1, once it does.
+- The chart leaves out an answer that nobody ever gave, unless it's marked as the right one.
 
 ## The code
 
 | In site/src | |
 |-|-|
-| rules/ | The game, with no vars or views. Start with game.stet, and see ideas.stet for every claim and excuse. |
-| words/ | The reports, pamphlets and endings. |
+| rules/ | The game, with no vars or views. Start with game.stet, and see ideas.stet for every claim and excuse. telling.stet replays the past. |
+| words/ | The reports, pamphlets, endings and the Chronicle's entries. |
 | draw/ | The two canvases: the moon in cross-section, and the diagrams of the universe. |
 | views/ | The page, with a style sheet and tests beside most views. |
-| state.stet | The saved game, which is a seed and a list of decisions. |
+| state.stet | The saved game, which is a seed and each telling's decisions, and the entry that's being looked at. |
 
-The page uses Stet's look, icons, tabs, dialogs, tooltips and data table. It leaves out toasts, since
+The page uses Stet's look, icons, tabs, dialogs, tooltips, data table and pagination. It leaves out toasts, since
 each season's report has to stay until it has been read. The notice of an unreadable save isn't a
 toast either, since one that stays would lie over the dialogs that the player needs. The tables have
-no search or filter, which could hide a conflict.
+no search or filter, which could hide a conflict. The tellings aren't a data table, since they're a
+choice of one, which radio buttons give with the arrow keys. The Chronicle's chart is drawn by hand
+in SVG, since Stet has no part for charts.
