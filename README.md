@@ -13,6 +13,10 @@ they mean to hail it. Each game has a new drill, and is saved in the browser as 
 A *telling* is one play of a drill. The **Chronicle** has an entry for each of its decided seasons,
 which you can look back at. Once a telling has reached its Day, you can decide any season again.
 
+The Chronicle also names the drill by its seed, and copies a link to it, which ends in `?drill=1782`
+or the like. Whoever follows the link plays that drill from season 1, as an ordinary game. A drill's
+number is written in digits alone, and is from 0 to 4294967295. Any other value gets a notice.
+
 It's written in Stet, whose pages are experimental. It has only been tried in Chromium.
 
     stet run --watch     # serves it at http://127.0.0.1:8080, and needs Node 22.15 or later
@@ -168,6 +172,16 @@ The brief and the tickets leave these open.
 - The tellings are listed ten to a page. Only the browser's storage limits their number, to about
   20,000. The unfinished one also says where it differs from telling 1, once it does.
 - The chart leaves out an answer that nobody ever gave, unless it's marked as the right one.
+- A browser has one game, so following a link is a way of starting again, and keeps the endings found.
+  If any season has been decided or any telling finished, it asks first, and writes nothing until a
+  yes. A step in another tab withdraws that question too.
+- A link to the drill that's already being played leaves that game as it is, so that the link can be
+  used to come back to it.
+- A link is followed once. `drill` then leaves the address, so that a reload can't undo "Play again"
+  or repeat a question. A bad link leaves it when its notice goes.
+- Over a save that can't be read, a link gives its drill with that save's notice. Nothing is written
+  until the first step, and the link stays in the address until then.
+- A drill's number may have leading zeros. If an address has `drill` twice, the first counts.
 
 ## The code
 
