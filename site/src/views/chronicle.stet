@@ -6,6 +6,7 @@ import ../state
 import ../words/entries { count_text, decision_text, defections_text, entry_title, telling_title }
 import ./chart { Chart }
 import ./questions
+import ./sharing { Sharing }
 import ./tellings { Tellings }
 
 live has_finished = state.save.finished_count() > 0
@@ -15,6 +16,7 @@ pub view Chronicle() {
   live entries = @telling.entries()
 
   <section id="chronicle" class="chronicle" aria-label="Tellings and their entries" tabindex="-1">
+    <Sharing/>
     <Tellings/>
     <h2>{telling_title(@telling)}</h2>
     if @entries.is_empty() {
