@@ -36,6 +36,20 @@ pub fn open_save(save: Save) -> BrowserTab {
   tab
 }
 
+// Opens the page at this address, in a browser that has never opened it.
+pub fn open_link(address: Str, browser: Str = "tab") -> BrowserTab {
+  tab = open_blank_tab(browser: browser)
+  tab.set_frame_rate(2)
+  tab.visit(address)
+  tab
+}
+
+// Makes a decision by these presses, and goes on.
+pub fn play(tab: BrowserTab, presses: [Str]) {
+  for press in presses { tab.click(press) }
+  tab.click(css(".bulletin .primary"))
+}
+
 pub fn choose_telling(tab: BrowserTab, number: Int) {
   tab.click("Chronicle")
   tab.click(css(".telling:nth-of-type({number}) input"))

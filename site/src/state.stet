@@ -1,11 +1,17 @@
 // The game in progress, which is kept in the browser's storage.
+import router
 import storage
+import web
 import ./rules/drill { Season }
 import ./rules/game { Decision }
+import ./rules/link { seed_named }
 import ./rules/save { Save }
 import ./rules/telling { Look, Telling }
 
-var first_save = Save(new_seed())
+// The drill that the address names, until that link has been dealt with.
+live linked_seed = seed_named(router.query(link.parameter) else "")
+
+var first_save = Save(@linked_seed else new_seed())
 live slot = storage.slot("ceiling", @first_save, on.outside_change: follow_step())
 
 // Whether to say that the page opened on a save that it couldn't read. A step in any tab ends that.
@@ -32,7 +38,18 @@ fn new_seed() -> u32 { u32.wrap(Random.below(1_000_000_000)) }
 // be a newer release's save, so it's left alone until the player makes a move.
 task open_save {
   @has_unread_notice = @slot.is_unreadable
-  if @slot.found is none and not @slot.is_unreadable { @slot.set(@first_save) }
+  if @slot.is_unreadable { return }
+  if @slot.found is none { @slot.set(@first_save) }
+  if @linked_seed == @seed { forget_link() }
+}
+
+// A link that stayed in the address would be followed again at each reload.
+fn forget_link() {
+  if router.query(link.parameter) is none { return }
+
+  // An Href can't have a backslash, so an address with one loses the rest of its query too.
+  address = Href.on_this_site(router.url) else "/"
+  router.replace(web.with_query_param(address, link.parameter, none))
 }
 
 pub fn dismiss_notice() { @has_unread_notice = false }
@@ -62,6 +79,7 @@ fn take_step(step: pure fn(edit Save)) {
 // A step in any tab brings this one to the present.
 fn follow_step() {
   dismiss_notice()
+  forget_link()
   (@look, @picked) = (none, none)
 }
 

@@ -1,6 +1,6 @@
 import json
 import test_tabs { BrowserTab, css, open_tab, role }
-import ../helpers { choose_telling, is_in_window, open_game, open_save, plain_seed, save_of }
+import ../helpers { choose_telling, is_in_window, open_game, open_save, plain_seed, play, save_of }
 import ../rules/fixtures { late_road_to_hello, played, road_to_one_short, road_to_speech }
 import ../rules/game { Decision }
 import ../rules/save { Save }
@@ -21,12 +21,6 @@ const three_rows: List<Text> = [
   "Telling 2 A Very Long Speech differs from season 10",
   "Telling 3 Hello differs from season 5",
 ]
-
-// Makes a decision by these presses, and goes on.
-fn play(tab: BrowserTab, presses: [Str]) {
-  for press in presses { tab.click(press) }
-  tab.click(css(".bulletin .primary"))
-}
 
 fn facts_in(tab: BrowserTab) -> Int {
   tab.click("Ledger")
