@@ -1,7 +1,8 @@
 // What comes of opening a link to a drill.
 import json
-import test_tabs { BrowserTab, css, open_blank_tab }
-import ./helpers { open_link, play }
+import test_tabs { BrowserTab, css, open_blank_tab, open_tab }
+import ./helpers { is_in_window, open_game, open_link, open_save, play, save_of }
+import ./rules/fixtures { road_to_hello, road_to_one_short }
 import ./rules/save { Save }
 
 with test_tabs
@@ -115,4 +116,122 @@ test "over a save that can't be read, a link writes nothing until the first step
   expect stored_save(tab).seed == 7 and tab.address() == "/"
   expect tab.stored(:local, "ceiling.unread") == "the roof is solid"
   expect tab.is_focused(css("#bulletin"))
+}
+
+// Each has something to lose: a gazette, some seasons, a Day, or only a telling that was finished.
+fn played_save() -> Save {
+  var save = Save(1782)
+  match each("gazette", "seasons", "day", "decided again") {
+    "gazette" => save.decide(:endorse(:worm))
+    "seasons" => save = save_of([road_to_one_short, road_to_hello, [:endorse(:worm)]])
+    "day" => save = save_of([road_to_hello])
+    else => save = save_of([road_to_hello, []])
+  }
+
+  save
+}
+
+test "a link asks before it replaces anything that was played, and a no changes nothing" {
+  set_time_limit(120s)
+  save = played_save()
+  tab = open_save(save)
+  tab.visit("/?drill=7")
+  tab.reload()
+  expect tab.is_visible("Follow the link") and stored_save(tab) == save
+  tab.click("Keep playing")
+  tab.reload()
+  expect tab.count(css("dialog")) == 0 and stored_save(tab) == save
+  expect drill_name(tab) == "Drill 1782"
+}
+
+test "a yes opens the linked drill at season 1, and keeps only the endings" {
+  tab = open_save(save_of([road_to_one_short, road_to_hello]))
+  tab.visit("/?drill=7")
+  expect tab.texts(css("dialog h2")) == ["Leave this drill?"]
+  expect tab.has_text(css("dialog"), "with drill 7, and lose 2 finished tellings of this one.")
+  tab.click("Follow the link")
+  expect_opening(tab, 1, "a hum", "1,900", 3)
+  expect stored_save(tab).endings == [:wrong_door, :hello] and tab.address() == "/"
+
+  play(tab, endorse_upstairs)
+  tab.reload()
+  expect_opening(tab, 2, "it comes closer", "3,800", 6)
+  tab.click("Chronicle")
+  expect tab.texts(css(".telling")) == ["Unfinished telling"]
+  expect tab.count(css(".chart li.right")) == 0 and tab.texts(css(".annal button")) == ["Look back"]
+}
+
+test "a game in which nothing has been played gives way without a question" {
+  var save = save_of([road_to_hello])
+  save.start_over(5)
+  tab = open_save(save)
+  tab.visit("/?drill=7")
+  expect tab.count(css("dialog")) == 0 and drill_name(tab) == "Drill 7" and tab.address() == "/"
+  expect stored_save(tab).seed == 7 and stored_save(tab).endings == [:hello]
+}
+
+test "a link to the drill that's being played comes back to that game" {
+  set_time_limit(120s)
+  save = played_save()
+  tab = open_save(save)
+  screen = tab.screen()
+  tab.visit("/?drill=1782")
+  expect tab.screen() == screen and stored_save(tab) == save and tab.address() == "/"
+}
+
+test "a yes to a link doesn't discard what another tab has played since the question" {
+  is_heard = each(true, false)
+  tab = open_game([:endorse(:worm)])
+  tab.visit("/?drill=7")
+  expect tab.texts(css("dialog h2")) == ["Abandon this game?"]
+  newer = Save(1782, decisions: List.filled(3, :endorse(:worm)))
+  tab.store(:local, "ceiling", json.encode(newer), is_heard: is_heard)
+  if not is_heard { tab.click("Follow the link") }
+  expect tab.count(css("dialog")) == 0 and stored_save(tab) == newer
+  expect tab.texts(css(".season")) == ["Season 4 of 10"]
+}
+
+test "when two tabs ask about two links, the first yes settles it for every tab" {
+  tab = open_game([:endorse(:worm)])
+  (first, second) = (open_tab("/?drill=7"), open_tab("/?drill=8"))
+  expect first.is_visible("Follow the link")
+  second.click("Follow the link")
+  for shown in [tab, first, second] {
+    expect shown.count(css("dialog")) == 0 and drill_name(shown) == "Drill 8"
+  }
+
+  first.reload()
+  expect stored_save(first) == Save(8)
+}
+
+test "on a phone, the question about a link is answered by keyboard" {
+  tab = open_game([:endorse(:worm)])
+  tab.resize(320, 640)
+  tab.visit("/?drill=4294967295")
+  tab.press("escape")
+  expect tab.count(css("dialog")) == 0 and stored_save(tab).seed == 1782
+
+  tab.visit("/?drill=4294967295")
+  expect is_in_window(tab.bounding_box(css("dialog")), 320, 640)
+  expect not tab.overflows_horizontally(css("dialog")) and tab.is_focused("Keep playing")
+  tab.press_in("Follow the link", "enter")
+  expect stored_save(tab) == Save(4_294_967_295) and tab.is_focused(css("#bulletin"))
+}
+
+test "two players who follow one link and decide alike see the same, whatever they played before" {
+  set_time_limit(120s)
+  veteran = open_save(save_of([road_to_one_short, [:endorse(:worm)]]))
+  veteran.visit("/?drill=3000000000")
+  veteran.click("Follow the link")
+  newcomer = open_link("/?drill=3000000000", browser: "friend")
+  for _ in 1..=10 {
+    for press in ["Stand by the Solid Roof", css(".bulletin .primary")] {
+      expect veteran.screen() == newcomer.screen()
+      for tab in [veteran, newcomer] { tab.click(press) }
+    }
+  }
+
+  // Only the endings that they have found differ.
+  told = css(".bulletin :is(h2, .story, .log, dd), .agreed")
+  expect veteran.texts(told) == newcomer.texts(told) and veteran.is_visible("Play again")
 }

@@ -17,6 +17,9 @@ live slot = storage.slot("ceiling", @first_save, on.outside_change: follow_step(
 // Whether to say that the page opened on a save that it couldn't read. A step in any tab ends that.
 pub var has_unread_notice = false
 
+// The linked drill, while following the link would lose what has been played here.
+pub var offered_seed: u32? = none
+
 // The entry that's being looked back at, if any. It isn't saved.
 pub var look: Look? = none
 
@@ -40,11 +43,26 @@ task open_save {
   @has_unread_notice = @slot.is_unreadable
   if @slot.is_unreadable { return }
   if @slot.found is none { @slot.set(@first_save) }
-  if @linked_seed == @seed { forget_link() }
+  if @linked_seed is some(seed) { open_link(seed) }
+}
+
+// A game of the linked drill goes on, and one of another gives way if nothing has been played in it.
+fn open_link(seed: u32) {
+  if @seed != seed and @save.is_unplayed() {
+    @slot.change(save => if save.is_unplayed() { save.start_over(seed) })
+  }
+
+  if @seed == seed { forget_link() } else { @offered_seed = seed }
+}
+
+pub fn accept_link() {
+  next_seed = @offered_seed else return
+  take_step(save => save.start_over(next_seed))
 }
 
 // A link that stayed in the address would be followed again at each reload.
-fn forget_link() {
+pub fn forget_link() {
+  @offered_seed = none
   if router.query(link.parameter) is none { return }
 
   // An Href can't have a backslash, so an address with one loses the rest of its query too.

@@ -111,6 +111,9 @@ pub fn Save.finished_count(self) -> Int {
   @finished().size
 }
 
+// Whether starting again would lose nothing but the drill.
+pub fn Save.is_unplayed(self) -> Bool { @earlier.is_empty() and @present().decisions.is_empty() }
+
 // The finished tellings in order, and then the present one if it's unfinished.
 pub fn Save.tellings(self) -> List<Telling> {
   claim result.size == @listed().size + Int(not @is_over())

@@ -5,26 +5,41 @@ import ../rules/telling { Telling }
 import ../state
 import ./papers { clear_desk }
 
+fn loss_text(finished: Int) -> Text {
+  if finished == 0 { return "" }
+  ", and lose {finished.with_noun("finished telling")} of this one"
+}
+
 pub action ask_to_start_over() {
   skip if running
 
   (is_over, finished) = (state.present.stage is :over, state.save.finished_count())
-  loss = if finished == 0 {
-    ""
-  } else {
-    ", and lose {finished.with_noun("finished telling")} of this one"
-  }
-
   is_sure = (is_over and finished == 1)
     or await dialog.confirm(
       if is_over { "Leave this drill?" } else { "Abandon this game?" },
-      detail: "You will begin again with a different drill{loss}. The endings that you have found are kept.",
+      detail: "You will begin again with a different drill{loss_text(finished)}. The endings that you have found are kept.",
       accept: "Start again",
       decline: "Keep playing",
       is_destructive: true,
     )
 
   if is_sure { state.start_over() }
+}
+
+// A step in another tab ends the offer, and so withdraws the question.
+task ask_to_follow_link {
+  run while state.offered_seed is not none
+
+  seed = state.offered_seed else return
+  is_sure = await dialog.confirm(
+    if state.present.stage is :over { "Leave this drill?" } else { "Abandon this game?" },
+    detail: "You are playing drill {state.seed}, and the link is to another. You will begin again with drill {seed}{loss_text(state.save.finished_count())}. The endings that you have found are kept.",
+    accept: "Follow the link",
+    decline: "Keep playing",
+    is_destructive: true,
+  )
+
+  if is_sure { state.accept_link() } else { state.forget_link() }
 }
 
 pub action ask_to_decide_again(telling: Telling, season: Season) {
