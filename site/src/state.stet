@@ -8,8 +8,10 @@ import ./rules/link { seed_named }
 import ./rules/save { Save }
 import ./rules/telling { Look, Telling }
 
-// The drill that the address names, until that link has been dealt with.
-live linked_seed = seed_named(router.query(link.parameter) else "")
+// What the address gives as a drill's number, until that link has been dealt with.
+live linked_value = router.query(link.parameter)
+live linked_seed = seed_named(@linked_value else "")
+pub live has_bad_link = @linked_value is not none and @linked_seed is none
 
 var first_save = Save(@linked_seed else new_seed())
 live slot = storage.slot("ceiling", @first_save, on.outside_change: follow_step())
@@ -63,7 +65,7 @@ pub fn accept_link() {
 // A link that stayed in the address would be followed again at each reload.
 pub fn forget_link() {
   @offered_seed = none
-  if router.query(link.parameter) is none { return }
+  if @linked_value is none { return }
 
   // An Href can't have a backslash, so an address with one loses the rest of its query too.
   address = Href.on_this_site(router.url) else "/"

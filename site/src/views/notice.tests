@@ -1,9 +1,12 @@
+import json
 import test_tabs { BrowserTab, css, open_blank_tab, open_tab, wait }
-import ../helpers { is_in_window, open_game }
+import ../helpers { is_in_window, open_game, open_link, open_save }
+import ../rules/save { Save }
 
 with test_tabs
 
 const notice = css(".unread")
+const bad_link = "That link doesn't name a drill."
 const garbage = "the roof is solid"
 
 fn open_on(text: Str, width: Int = 1280, height: Int = 800) -> BrowserTab {
@@ -97,4 +100,61 @@ test "a game that stays on the screen when its save goes bad isn't called a new 
   tab = open_game([:endorse(:worm)])
   tab.store(:local, "ceiling", garbage)
   expect tab.texts(css(".season")) == ["Season 2 of 10"] and not tab.is_visible(notice)
+}
+
+test "a bad link gives a drill dealt at random, and a notice until it's dismissed or a step" {
+  set_time_limit(120s)
+  value = each("4294967296", "-1", "17x", "")
+  dealt = open_link("/?drill={value}", browser: "other").stored(:local, "ceiling")
+  tab = open_link("/?drill={value}")
+  expect tab.is_visible(bad_link) and tab.texts(css(".season")) == ["Season 1 of 10"]
+  expect tab.stored(:local, "ceiling") is some(text) and text != dealt
+  tab.click(each("Dismiss", "Stand by the Solid Roof"))
+  expect not tab.is_visible(bad_link)
+  tab.reload()
+  expect not tab.is_visible(bad_link)
+}
+
+test "however oddly a bad link is written, its notice can be dismissed" {
+  tab = open_link(
+    "/?" + each("drill", "drill=%", "drill=%FF", "drill=+7", `drill=7\`, "drill=&drill=7")
+  )
+  expect tab.is_visible(bad_link)
+  tab.press_in("Dismiss", "enter")
+  expect not tab.is_visible(bad_link) and tab.address() == "/"
+}
+
+test "a good link, or an address with none, gets no notice" {
+  expect not open_link(each("/?drill=0", "/?from=mail", "/?drills=x", "/#drill=x"))
+    .is_visible(bad_link)
+}
+
+test "a bad link leaves a saved game alone, and its notice stays in reach until a step in any tab" {
+  (width, height) = each((320, 640), (1280, 800))
+  var save = Save(1782, decisions: [:endorse(:worm)])
+  save.decide(:endorse(:worm))
+  tab = open_save(save)
+  tab.resize(width, height)
+  tab.visit("/?drill=x")
+  for press in ["Chronicle", "Copy a link", "Look back: Season 1"] { tab.click(press) }
+  tab.scroll_by(css(".bulletin"), 0.0, 5000.0)
+  box = tab.bounding_box(css(".bad-link"))
+  expect is_in_window(box, width, height) and not box.overlaps(tab.bounding_box(css("#banner")))
+  expect not tab.overflows_horizontally(css("html"))
+  expect tab.stored(:local, "ceiling") == json.encode(save)
+
+  // Chromium won't point at a button that's covered.
+  tab.hover("Dismiss")
+  open_tab("/").click("Next season")
+  expect not tab.is_visible(bad_link)
+}
+
+test "a bad link and an unreadable save each have their own notice" {
+  tab = open_on(garbage, width: 390)
+  tab.visit("/?drill=x")
+  tab.scroll_by(css(".bulletin"), 0.0, 5000.0)
+  expect not tab.bounding_box(notice).overlaps(tab.bounding_box(css(".bad-link")))
+  tab.click(css(".bad-link button"))
+  expect tab.is_visible(notice) and not tab.is_visible(bad_link)
+  expect tab.stored(:local, "ceiling") == garbage
 }

@@ -6,7 +6,7 @@ import ../rules/drill { ice_meters }
 import ../rules/ending { Ending, outcome }
 import ../state
 import ./expectations { Expectations }
-import ./notice { UnreadSaveNotice }
+import ./notice { Notices }
 
 live ending: Ending? = if state.game.stage is :over { outcome(state.game) } else { none }
 
@@ -23,8 +23,8 @@ pub view World() {
   live depth = "{state.game.depth().with_commas()} of {ice_meters.with_commas()} meters"
 
   <section class="world" aria-label="The world">
-    // It's here since this side of the page comes first on a phone, and is pinned on a wide screen.
-    if state.has_unread_notice { <UnreadSaveNotice/> }
+    // They're here since this side comes first on a phone, and is pinned on a wide screen.
+    <Notices/>
     <canvas
       id="scene"
       class.pinned={state.game.stage is :adjourned(_)}
