@@ -56,6 +56,10 @@ pub view Help(on.close) {
         <b>"decide again"</b>
         " from any season, against the same drill. Finished tellings are kept until you start a new game, but an unfinished one is discarded."
       </li>
+      <li>
+        <b>"Copy a link"</b>
+        " to send a friend your drill. They play it from season 1, and the link carries none of your decisions or answers."
+      </li>
     </ul>
     <details>
       <summary>"A hint"</summary>

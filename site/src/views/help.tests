@@ -16,3 +16,9 @@ test "the rules explain the Chronicle" {
   expect tab.texts(css("dialog h3")).has("The Chronicle")
   expect tab.has_text(css("dialog"), "you can decide again from any season, against the same drill")
 }
+
+test "the rules say how to send a drill" {
+  tab = open_game()
+  tab.click("How to play")
+  expect tab.has_text(css("dialog"), "Copy a link to send a friend your drill.")
+}
