@@ -7,6 +7,9 @@ import ./views/masthead { Masthead }
 import ./views/papers { Papers }
 import ./views/world { World }
 
+// Anyone can send a link, so the offer to replace a played game is taken up only after a yes.
+claim before state.accept_link() { dialog.confirm returned true }
+
 view Page() {
   <main class="game light">
     <World key={state.seed}/>

@@ -48,7 +48,7 @@ task open_save {
   if @linked_seed is some(seed) { open_link(seed) }
 }
 
-// A game of the linked drill goes on, and one of another gives way if nothing has been played in it.
+// A game of the linked drill goes on, and any other gives way unasked only if it's unplayed.
 fn open_link(seed: u32) {
   if @seed != seed and @save.is_unplayed() {
     @slot.change(save => if save.is_unplayed() { save.start_over(seed) })

@@ -112,7 +112,11 @@ pub fn Save.finished_count(self) -> Int {
 }
 
 // Whether starting again would lose nothing but the drill.
-pub fn Save.is_unplayed(self) -> Bool { @earlier.is_empty() and @present().decisions.is_empty() }
+pub fn Save.is_unplayed(self) -> Bool {
+  claim result == (@evenings().is_empty() and @listed().is_empty())
+
+  @earlier.is_empty() and @present().decisions.is_empty()
+}
 
 // The finished tellings in order, and then the present one if it's unfinished.
 pub fn Save.tellings(self) -> List<Telling> {
@@ -211,7 +215,40 @@ pub fn Save.decide_again(edit self, telling: Telling, season: Season) {
 
 pub fn Save.start_over(edit self, seed: u32) {
   claim @seed == seed and @decisions.is_empty() and @endings == old @endings
-  claim @listed().is_empty()
+  claim @listed().is_empty() and not @is_reading
+  claim if @game() returns game { game == Game(Drill.from_seed(seed)) }
 
   self = Save { seed, endings: @endings, earlier: [] }
+}
+
+// Two saves are in step whatever endings and earlier tellings each of them has.
+spec fn are_in_step(mine: Save, yours: Save) -> Bool {
+  (mine.seed, mine.decisions, mine.is_reading) == (yours.seed, yours.decisions, yours.is_reading)
+}
+
+pub type Step = start_over(seed: u32) | decide(Decision) | go_on
+
+fn Save.after(take self, step: Step) -> Save {
+  match step {
+    :start_over(seed) => @start_over(seed)
+    :decide(decision) => @decide(decision)
+    :go_on => @go_on()
+  }
+
+  self
+}
+
+// Players who start with one seed are in step while they play alike, and so have one game.
+pub proof fn one_link_gives_one_game(mine: Save, yours: Save, step: Step) {
+  claim if step is :start_over(_) or are_in_step(mine, yours) {
+    if mine.after(step) returns my_next and yours.after(step) returns your_next {
+      are_in_step(my_next, your_next)
+    }
+  }
+
+  claim if are_in_step(mine, yours)
+      and mine.game() returns my_game
+      and yours.game() returns your_game {
+    my_game == your_game
+  }
 }
