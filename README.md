@@ -21,12 +21,12 @@ It's written in Stet, whose pages are experimental. It has only been tried in Ch
 
     stet run --watch     # serves it at http://127.0.0.1:8080, and needs Node 22.15 or later
     stet prove           # proves the claims
-    stet test --scripts  # runs the tests, some of them in Chromium, and three in Python
+    stet test --scripts  # runs the tests, some of them in Chromium, and four in Python
     stet release         # writes the site to site/dist
 
 ## The rules that it keeps
 
-The proofs are about the code in site/src/rules, and about calls that return. They say nothing of
+The proofs are nearly all about the code in site/src/rules, and about calls that return. They say nothing of
 what's drawn, and take the tables of claims, excuses, weights, prices and the drill's answers as
 given. No rule relies on a check at run time.
 
@@ -136,6 +136,20 @@ It reports the others afterward, with the place or signal that they've taken up,
 - Only tested: the list on the page, the questions before a telling is discarded or several are
   cleared, other tabs, the keyboard, the phone layout, and a save with 20,000 tellings.
 
+**Two players who follow one link and decide alike get the same game, and copying it changes nothing.**
+- Proved: starting again with a seed opens season 1 of its drill, with no finished telling. Any two
+  saves that do so, and then make the same decisions and go on at the same points, have the same
+  game at every step. The ending is worked out from that game alone.
+- Proved: a value names a drill exactly when it's digits alone and at most 4294967295, and then names
+  that number. After the address that it's given, a link has just `?drill=` and its seed's number.
+- Proved: a game counts as unplayed exactly when it has no decided season and no finished telling.
+  The page takes up the offer of a linked drill only after a yes.
+- Checked by the compiler: the code that copies a link never touches the browser's storage.
+- Only tested: that the page finds the value in the address and starts that drill, that it makes the
+  offer for any played game of another drill, and that it then tidies the address. So are the
+  address and seed that a link is made from, the clipboard and its refusal, the notice of a bad
+  link, other tabs, the keyboard and the phone layout.
+
 **Every existing save opens, and plays as before.**
 - Only tested: that one opens on the same game, even with decisions that today's rules refuse, and
   is telling 1 just if it has reached its Day. Opening it writes nothing.
@@ -191,11 +205,12 @@ The brief and the tickets leave these open.
 | words/ | The reports, pamphlets, endings and the Chronicle's entries. |
 | draw/ | The two canvases: the moon in cross-section, and the diagrams of the universe. |
 | views/ | The page, with a style sheet and tests beside most views. |
-| state.stet | The saved game, which is a seed and each telling's decisions, and the entry that's being looked at. |
+| state.stet | The saved game, which is a seed and each telling's decisions, the entry that's being looked at, and the link that the page was opened by. |
 
 The page uses Stet's look, icons, tabs, dialogs, tooltips, data table and pagination. It leaves out toasts, since
-each season's report has to stay until it has been read. The notice of an unreadable save isn't a
-toast either, since one that stays would lie over the dialogs that the player needs. The tables have
+each season's report has to stay until it has been read. The notices of an unreadable save and
+a bad link aren't toasts either, since one that stays would lie over the dialogs that the player needs.
+"Link copied" is beside its button, where a later refusal has to replace it. The tables have
 no search or filter, which could hide a conflict. The tellings aren't a data table, since they're a
 choice of one, which radio buttons give with the arrow keys. The Chronicle's chart is drawn by hand
 in SVG, since Stet has no part for charts.
