@@ -26,9 +26,19 @@ It's written in Stet, whose pages are experimental. It has only been tried in Ch
 
 ## The rules that it keeps
 
-The proofs are nearly all about the code in site/src/rules, and about calls that return. They say nothing of
-what's drawn, and take the tables of claims, excuses, weights, prices and the drill's answers as
-given. No rule relies on a check at run time.
+The proofs are nearly all about the code in site/src/rules, and about calls that return. They take the
+tables of claims, excuses, weights, prices and the drill's answers as given. No rule relies on a check
+at run time. These gaps apply to every rule below, and are only tested:
+- **The page:** what it shows and draws, which step each button takes, double clicks, the keyboard
+  and the phone layout.
+- **The browser's storage,** and other tabs.
+- **The replay.** A save holds a seed and decisions, and the game on the screen is worked out from
+  them. Each step of a game is proved, but not that the replay takes just the steps that were saved.
+- **Later releases.** That a save or a link gives the same drill after an update is tested for just
+  a few seeds.
+
+Below, *starting again* means "New game", "Play again" or following a link to another drill. A season's
+*minutes* are the record that its gazette is written from.
 
 **A theory's predictions follow from its listed claims and patches.**
 - Proved: a theory is its school's claims and then its patches, in the order that they were attached.
@@ -80,9 +90,10 @@ given. No rule relies on a check at run time.
   place and the right signal are. The best one comes exactly when all three are right.
 - Proved: the number for a place is that of all the wards and scholars who expect it, whatever they
   expect to come. In "The Wrong Door", the right place has at most nine.
-- Only tested: that the count shows that number, and that the story gives the same one.
-- Only tested: that the best ending can be won against each of the 5,184 drills, that a seed gives no
-  other drill, that all thirteen endings can be reached against one of them, and that the page tells
+- Only tested: the numbers in the count on the page, and that "The Wrong Door" gives the same one
+  for its place. The other stories say "everyone" or "the whole city" whatever the count.
+- Only tested: that the best ending can be won against each of the 5,184 drills, that every seed gives
+  one of those, that all thirteen endings can be reached against one of them, and that the page tells
   them. The test's player knows the drill and can try again, so a win needn't be easy to find.
 
 **The gazette reports just what the city builds.** Each season, one ward rebuilds for the theory with
@@ -103,21 +114,21 @@ It reports the others afterward, with the place or signal that they've taken up,
   wards.
 
 **A decision does what it says.**
-- Proved: one is accepted exactly when the season is still open, an excuse is new to its theory and
-  explains a fact that the theory doesn't, and a test is affordable and its answer not yet known. An
-  endorsement then moves the seal and is signed by the theory's followers, an excuse is attached, or
-  a test costs its price and records its result. A refused decision changes nothing. Each new season
-  pays 1 pearl, or 3 if the endorsed theory foresaw its news.
-- Proved: a save adds each accepted decision and no other, and drops none until you start again,
-  which drops them all, or decide again, which discards an unfinished telling. An ending is found
-  just by going on to the Day with it, and no step of play loses one.
-- Only tested: that a save replays to the game that was played, the browser's storage, the notice of
-  an unreadable save, second tabs, double clicks, the phone layout, the contrast of the buttons and
-  the depth label, and that a diagram's letters are clear and of one size, with up to thirteen
-  patches. The sound's switch is tested, but not what it sounds like.
+- Proved: a season takes one decision, which can always be an endorsement. An excuse has to be new
+  to its theory, and explain a fact that the theory doesn't. A test has to be affordable, and its
+  answer not yet known. Nothing else is refused, and a refused decision changes nothing.
+- Proved: an endorsement makes its theory the endorsed one, and is signed by that theory's followers.
+  An excuse is attached. A test costs its price, and records its result. Each new season pays 1 pearl,
+  or 3 if the endorsed theory foresaw its news.
+- Proved: a save adds each accepted decision, and no other. It drops them only when you start again,
+  or when deciding again discards an unfinished telling. An ending is found just by going on to the
+  Day with it, and no step of play loses one.
+- Only tested: the notice of an unreadable save, the contrast of the buttons and the depth label, and
+  that a diagram's letters are clear and of one size, with up to thirteen patches. The sound's switch
+  is tested, but not what it sounds like.
 
 **A season that you look back at or decide again is exactly as you played it.**
-- Proved: each decision adds one entry, which is the whole game as it stood that evening, and leaves
+- Proved: each decision adds one entry, which is the whole game just after that decision, and leaves
   the earlier ones alone. A finished telling's last entry is its Day. Looking gives the entry that
   was asked for, and steps only within its telling.
 - Proved: deciding again opens that season, undecided, on the same drill and just as it opened
@@ -131,10 +142,10 @@ It reports the others afterward, with the place or signal that they've taken up,
   already. Only starting again changes, renumbers or drops a finished telling, and it drops them all.
   Deciding again keeps the endings found, and does nothing until a telling has been finished. The
   season given as the first to differ between two tellings is the first.
-- Checked by the compiler: the code that looks back, steps, returns and chooses a telling never
-  touches the browser's storage.
-- Only tested: the list on the page, the questions before a telling is discarded or several are
-  cleared, other tabs, the keyboard, the phone layout, and a save with 20,000 tellings.
+- Checked by the compiler: the code that looks back, moves between entries, returns to the present
+  and chooses a telling never touches the browser's storage.
+- Only tested: the questions before a telling is discarded or several are cleared, and a save with
+  20,000 tellings.
 
 **Two players who follow one link and decide alike get the same game, and copying it changes nothing.**
 - Proved: starting again with a seed opens season 1 of its drill, with no finished telling. Any two
@@ -142,13 +153,15 @@ It reports the others afterward, with the place or signal that they've taken up,
   game at every step. The ending is worked out from that game alone.
 - Proved: a value names a drill exactly when it's digits alone and at most 4294967295, and then names
   that number. After the address that it's given, a link has just `?drill=` and its seed's number.
-- Proved: a game counts as unplayed exactly when it has no decided season and no finished telling.
-  The page takes up the offer of a linked drill only after a yes.
 - Checked by the compiler: the code that copies a link never touches the browser's storage.
-- Only tested: that the page finds the value in the address and starts that drill, that it makes the
-  offer for any played game of another drill, and that it then tidies the address. So are the
-  address and seed that a link is made from, the clipboard and its refusal, the notice of a bad
-  link, other tabs, the keyboard and the phone layout.
+- Only tested: that a first visit by a link gets that same game, since the proof covers only starting
+  again. So are reading and tidying the address, the notice of a bad link, the address and seed that
+  a link is made from, and the clipboard and its refusal.
+
+**A link replaces a played game only after a yes.** An unplayed one gives way unasked, in every open tab.
+- Proved: a game counts as unplayed exactly when it has no decided season and no finished telling.
+  The step that "Follow the link" takes is never taken without a yes.
+- Only tested: that the page asks about every played game, and never replaces one unasked.
 
 **Every existing save opens, and plays as before.**
 - Only tested: that one opens on the same game, even with decisions that today's rules refuse, and
