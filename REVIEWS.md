@@ -36,3 +36,40 @@ Each of these was seen. None breaks a stated rule, and the likeliest to hurt com
    another, and turn the list to page 2. Go on to the Day, and press "Open the Chronicle". The entries
    are telling 21's, but the list still shows 11 to 20, with none chosen. Only a darker digit marks
    which page is open.
+
+## 2027-01-09, a second review, at 0b404f5
+
+**No bug found.** This one looked where the first didn't, on the built page in Chromium, with no
+screen reader.
+
+- Played 60 random games. Some 6,600 offers of an excuse, 3,000 theory pages and 4,000 cards on the
+  Tests paper matched a separate model, and every line of each chart matched its seasons' counts.
+- Made 4,000 random presses, and stopped 369 times to compare the page with one freshly opened at the
+  same place. The text and every pixel of the canvases were the same.
+- Measured the hum's volume through the stall, the Day, looking back and a new game. After 75 new games
+  and a few idle minutes, the page used 7 MB of heap, and drew only the canvases that it showed.
+- Tried a frozen tab, a page restored from the back-forward cache, storage cleared during play, one
+  unreadable save after another, a frame, a link to `index.html`, and copying a link over plain HTTP.
+- Tried every paper and three dialogs on twelve screens, from 320 by 256 to 3,440 by 1,300, with
+  tablets and phones on their side, at two text sizes. Also tried dark mode and high contrast.
+
+### For the owner to decide
+
+Each of these was seen. None breaks a stated rule, and the likeliest to hurt comes first.
+
+1. **Should a link wait while you finish your own game?** In season 10 of drill 1782, open `?drill=7`
+   in a second tab, and leave its question unanswered. Finish your game in the first tab, and go back
+   to the second. The question has gone with no notice, and so has `drill` from the address. That tab
+   shows your own ending, and its "Play again" deals a random drill, which you could take for your
+   friend's. README.md allows this.
+2. **Should "New game" appear just where "Back to the present" was?** At 1,280 by 800, finish one
+   telling and look back at its season 3. Click the right end of "Back to the present", and click
+   there again 0.6 seconds later. The second click lands on "New game", and the drill and its telling
+   go unasked, for good. Two taps do the same at 1,024 by 768. A true double click is safe. Asking only
+   during a look back, as the first review's question 2 suggests, wouldn't prevent this.
+3. **Should a phone's layout allow for large text?** At 360 by 640, with the browser's font size at 24,
+   look back at any season. The banner's arrows cover the telling's name, and its season is cut off.
+   The Tests paper also scrolls sideways by 10 pixels. Neither happens at the usual size of 16.
+4. **Should the chart's lines be told apart by more than color?** In high contrast (forced colors), the
+   lines keep their colors but their labels all turn white, so nothing says which wrong answer is
+   which line. The count's bars vanish too. The numbers can still be read in the entries and the count.
