@@ -1,7 +1,7 @@
 // What comes of opening a link to a drill.
 import json
 import test_tabs { BrowserTab, css, open_blank_tab, open_tab }
-import ./helpers { is_in_window, open_game, open_link, open_save, play, save_of }
+import ./helpers { is_in_window, open_game, open_link, open_save, play, save_of, stored_save }
 import ./rules/fixtures { road_to_hello, road_to_one_short }
 import ./rules/save { Save }
 
@@ -22,8 +22,6 @@ fn drill_name(tab: BrowserTab) -> Text {
   tab.click("Theories")
   name
 }
-
-fn stored_save(tab: BrowserTab) -> Save { json.decode<Save>(tab.stored(:local, "ceiling") else "") }
 
 test "a link gives an ordinary game of its drill, which keeps its answers until the Day" {
   set_time_limit(120s)

@@ -1,0 +1,49 @@
+import test_tabs { BrowserTab, css, role, wait }
+import ../helpers { open_save, plain_seed, save_of, stored_save }
+import ../rules/fixtures { road_of }
+
+with test_tabs
+
+const new_game = role(:button, "New game")
+
+fn open_on_the_day() -> BrowserTab { open_save(save_of([road_of(:worm)])) }
+
+fn look_at_season_3(tab: BrowserTab) {
+  for press in ["Chronicle", "Look back: Season 3"] { tab.click(press) }
+}
+
+fn expect_question(tab: BrowserTab) {
+  expect tab.texts(css("dialog h2")) == ["Leave this drill?"]
+  expect tab.has_text(css("dialog"), "and lose 1 finished telling of this one.")
+}
+
+test "New game asks before the only finished telling goes, even while looking back" {
+  tab = open_on_the_day()
+  saved = tab.stored(:local, "ceiling")
+  if each(false, true) { look_at_season_3(tab) }
+  tab.click(new_game)
+  expect_question(tab)
+  tab.click("Keep playing")
+  expect tab.stored(:local, "ceiling") == saved
+
+  tab.click(new_game)
+  tab.click("Start again")
+  expect tab.texts(css(".season")) == ["Season 1 of 10"]
+  expect stored_save(tab).seed != plain_seed and stored_save(tab).endings == [:rear_guard]
+}
+
+test "a second click where Back to the present was loses nothing" {
+  tab = open_on_the_day()
+  saved = tab.stored(:local, "ceiling")
+  look_at_season_3(tab)
+  button = tab.bounding_box("Back to the present")
+  tab.point_at("Back to the present", button.width - 10.0, button.height / 2.0)
+  for _ in 0..2 {
+    tab.pointer_down()
+    tab.pointer_up()
+    wait(600ms)
+  }
+
+  expect tab.stored(:local, "ceiling") == saved
+  expect_question(tab)
+}
