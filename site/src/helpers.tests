@@ -44,7 +44,9 @@ pub fn open_link(address: Str, browser: Str = "tab") -> BrowserTab {
   tab
 }
 
-pub fn stored_save(tab: BrowserTab) -> Save { json.decode<Save>(tab.stored(:local, "ceiling") else "") }
+pub fn stored_save(tab: BrowserTab) -> Save {
+  json.decode<Save>(tab.stored(:local, "ceiling") else "")
+}
 
 // Makes a decision by these presses, and goes on.
 pub fn play(tab: BrowserTab, presses: [Str]) {

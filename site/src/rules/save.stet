@@ -118,6 +118,13 @@ pub fn Save.is_unplayed(self) -> Bool {
   @earlier.is_empty() and @present().decisions.is_empty()
 }
 
+// Whether the present telling has reached its Day, and no other has been finished.
+pub fn Save.is_on_only_day(self) -> Bool {
+  claim result == (@is_over() and @listed().size == 1)
+
+  @game().stage is :over and @finished_count() == 1
+}
+
 // The finished tellings in order, and then the present one if it's unfinished.
 pub fn Save.tellings(self) -> List<Telling> {
   claim result.size == @listed().size + Int(not @is_over())

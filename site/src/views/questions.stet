@@ -14,7 +14,7 @@ pub action ask_to_start_over() {
   skip if running
 
   (is_over, finished) = (state.present.stage is :over, state.save.finished_count())
-  is_sure = (is_over and finished == 1)
+  is_sure = state.save.is_on_only_day()
     or await dialog.confirm(
       if is_over { "Leave this drill?" } else { "Abandon this game?" },
       detail: "You will begin again with a different drill{loss_text(finished)}. The endings that you have found are kept.",
