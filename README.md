@@ -144,8 +144,16 @@ It reports the others afterward, with the place or signal that they've taken up,
   season given as the first to differ between two tellings is the first.
 - Checked by the compiler: the code that looks back, moves between entries, returns to the present
   and chooses a telling never touches the browser's storage.
-- Only tested: the questions before a telling is discarded or several are cleared, and a save with
-  20,000 tellings.
+- Only tested: the question before an unfinished telling is discarded, and a save with 20,000 tellings.
+
+**A finished telling is lost only after a yes to a question that counted it, or by "Play again" when
+it's the only one.** "New game" always asks.
+- Proved: the page never starts again over a finished telling without a yes, unless it has just found
+  the present telling to be on its Day, with no other finished.
+- Checked by the compiler: only the panel that tells the ending, which has "Play again", makes that
+  exception.
+- Only tested: that the question gives the number that would go, and that no yes or "Play again"
+  applies to a game that another tab has changed since.
 
 **Two players who follow one link and decide alike get the same game, and copying it changes nothing.**
 - Proved: starting again with a seed opens season 1 of its drill, with no finished telling. Any two

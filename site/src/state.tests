@@ -20,7 +20,7 @@ const steps: List<(Int, List<Text>)> = [
   (0, ["Tests", "Pay 3 pearls: Listen for a heartbeat"]),
   (0, ["Stand by the Solid Roof", "Next season"]),
   (1, ["New game", "Start again"]),
-  (10, ["New game"]),
+  (10, ["New game", "Start again"]),
   (10, ["Play again"]),
   (10, ["Chronicle", "Decide again: Season 3"]),
 ]

@@ -36,7 +36,7 @@ pub view Finale() {
     </div>
     <button on.click={open_chronicle()}>"Open the Chronicle"</button>
     if state.look is none {
-      <button class="primary" on.click={questions.ask_to_start_over()}>"Play again"</button>
+      <button class="primary" on.click={questions.play_again()}>"Play again"</button>
     }
   </footer>
 }

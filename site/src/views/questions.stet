@@ -13,17 +13,20 @@ fn loss_text(finished: Int) -> Text {
 pub action ask_to_start_over() {
   skip if running
 
-  (is_over, finished) = (state.present.stage is :over, state.save.finished_count())
-  is_sure = state.save.is_on_only_day()
-    or await dialog.confirm(
-      if is_over { "Leave this drill?" } else { "Abandon this game?" },
-      detail: "You will begin again with a different drill{loss_text(finished)}. The endings that you have found are kept.",
-      accept: "Start again",
-      decline: "Keep playing",
-      is_destructive: true,
-    )
+  is_sure = await dialog.confirm(
+    if state.present.stage is :over { "Leave this drill?" } else { "Abandon this game?" },
+    detail: "You will begin again with a different drill{loss_text(state.save.finished_count())}. The endings that you have found are kept.",
+    accept: "Start again",
+    decline: "Keep playing",
+    is_destructive: true,
+  )
 
   if is_sure { state.start_over() }
+}
+
+// A telling whose ending is on the screen goes unasked, if it's the only one.
+pub fn play_again() {
+  if state.save.is_on_only_day() { state.start_over() } else { ask_to_start_over() }
 }
 
 // A step in another tab ends the offer, and so withdraws the question.

@@ -1,6 +1,7 @@
 import test_tabs { BrowserTab, css, role, wait }
 import ../helpers { open_save, plain_seed, save_of, stored_save }
 import ../rules/fixtures { road_of }
+import ../rules/game { Decision }
 
 with test_tabs
 
@@ -46,4 +47,20 @@ test "a second click where Back to the present was loses nothing" {
 
   expect tab.stored(:local, "ceiling") == saved
   expect_question(tab)
+}
+
+test "New game counts each finished telling once, whether or not the present one is among them" {
+  set_time_limit(120s)
+  (worm, roof, begun) = (road_of(:worm), road_of(:roof), List.filled(2, Decision.endorse(:crack)))
+  (tellings, loss) = each<(List<List<Decision>>, Text)>(
+    ([], ""),
+    ([begun], ""),
+    ([worm, []], ", and lose 1 finished telling of this one"),
+    ([worm, worm], ", and lose 1 finished telling of this one"),
+    ([worm, roof], ", and lose 2 finished tellings of this one"),
+    ([worm, roof, begun], ", and lose 2 finished tellings of this one"),
+  )
+  tab = open_save(save_of(tellings))
+  tab.click(new_game)
+  expect tab.has_text(css("dialog"), "a different drill{loss}. The endings")
 }

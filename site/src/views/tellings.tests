@@ -208,10 +208,9 @@ test "on the Day, starting again asks if several tellings would go, and keeps on
   expect save.seed != plain_seed and save.endings == [:wrong_door, :reception, :hello]
 }
 
-test "one telling goes without a question, even if it was played twice" {
-  button = each("Play again", "New game")
+test "Play again drops one telling without a question, even if it was played twice" {
   tab = open_save(save_of([road_to_one_short, road_to_one_short]))
-  tab.click(button)
+  tab.click("Play again")
   expect tab.count(css("dialog")) == 0 and tab.texts(css(".season")) == ["Season 1 of 10"]
 }
 
