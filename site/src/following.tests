@@ -2,7 +2,7 @@
 import json
 import test_tabs { BrowserTab, css, open_blank_tab, open_tab }
 import ./helpers { is_in_window, open_game, open_link, open_save, play, save_of, stored_save }
-import ./rules/fixtures { road_to_hello, road_to_one_short }
+import ./rules/fixtures { road_of, road_to_hello, road_to_one_short }
 import ./rules/save { Save }
 
 with test_tabs
@@ -200,6 +200,44 @@ test "when two tabs ask about two links, the first yes settles it for every tab"
 
   first.reload()
   expect stored_save(first) == Save(8)
+}
+
+test "a link waits while the game is finished in another tab, and then counts that telling" {
+  first = open_game(List.filled(9, :endorse(:worm)))
+  second = open_link("/?drill=7")
+  expect second.texts(css("dialog h2")) == ["Abandon this game?"]
+  play(first, ["Stand by the Worm"])
+  expect second.texts(css("dialog h2")) == ["Leave this drill?"] and second.address() == "/?drill=7"
+  expect second.has_text(css("dialog"), "with drill 7, and lose 1 finished telling of this one.")
+
+  finished = stored_save(first)
+  if each(true, false) {
+    second.click("Follow the link")
+    expect_opening(second, 1, "a hum", "1,900", 3)
+    expect drill_name(second) == "Drill 7" and stored_save(second).endings == [:rear_guard]
+  } else {
+    second.click("Keep playing")
+    expect stored_save(second) == finished
+  }
+
+  expect second.count(css("dialog")) == 0 and second.address() == "/"
+}
+
+test "a link that has asked waits even over an unplayed game, until its drill is started" {
+  first = open_save(save_of([road_of(:worm)]))
+  (second, third) = (open_link("/?drill=7"), open_link("/?drill=7"))
+  first.click("Play again")
+  dealt = stored_save(first).seed
+  expect dealt != 1782 and dealt != 7 and drill_name(first) == "Drill {dealt}"
+  for tab in [second, third] {
+    expect tab.texts(css("dialog h2")) == ["Abandon this game?"] and tab.address() == "/?drill=7"
+    expect tab.has_text(css("dialog"), "You are playing drill {dealt},")
+    expect tab.has_text(css("dialog"), "with drill 7. The endings")
+  }
+
+  second.click("Follow the link")
+  expect third.count(css("dialog")) == 0 and third.address() == "/"
+  expect drill_name(third) == "Drill 7"
 }
 
 test "on a phone, the question about a link is answered by keyboard" {
