@@ -166,10 +166,14 @@ it's the only one.** "New game" always asks.
   again. So are reading and tidying the address, the notice of a bad link, the address and seed that
   a link is made from, and the clipboard and its refusal.
 
-**A link replaces a played game only after a yes.** An unplayed one gives way unasked, in every open tab.
+**A link replaces a played game only after a yes, and once it has asked, it waits for the answer.** An
+unplayed game gives way unasked as the link opens, in every open tab. After a step in another tab, a
+waiting link stays in the address and asks afresh, even about an unplayed game. It goes unanswered only
+if its drill is now the one being played.
 - Proved: a game counts as unplayed exactly when it has no decided season and no finished telling.
   The step that "Follow the link" takes is never taken without a yes.
-- Only tested: that the page asks about every played game, and never replaces one unasked.
+- Only tested: that the page asks about every played game, and never replaces one unasked. The waiting
+  is tested against a plain model, with three tabs that take turns in a drawn order.
 
 **Every existing save opens, and plays as before.**
 - Only tested: that one opens on the same game, even with decisions that today's rules refuse, and
@@ -209,13 +213,15 @@ The brief and the tickets leave these open.
 - The chart leaves out an answer that nobody ever gave, unless it's marked as the right one.
 - A browser has one game, so following a link is a way of starting again, and keeps the endings found.
   If any season has been decided or any telling finished, it asks first, and writes nothing until a
-  yes. A step in another tab withdraws that question too.
+  yes.
+- A reload opens a waiting link anew, so a game that's unplayed by then gives way to it.
 - A link to the drill that's already being played leaves that game as it is, so that the link can be
   used to come back to it.
 - A link is followed once. `drill` then leaves the address, so that a reload can't undo "Play again"
   or repeat a question. A bad link leaves it when its notice goes.
 - Over a save that can't be read, a link gives its drill with that save's notice. Nothing is written
-  until the first step, and the link stays in the address until then.
+  until the first step, and the link stays in the address until then. If that step is another tab's,
+  on another drill, the link asks.
 - A drill's number may have leading zeros. If an address has `drill` twice, the first counts.
 
 ## The code

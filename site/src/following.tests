@@ -116,6 +116,18 @@ test "over a save that can't be read, a link writes nothing until the first step
   expect tab.is_focused(css("#bulletin"))
 }
 
+test "over a save that can't be read, a link asks once another tab has begun a different drill" {
+  other = open_blank_tab()
+  other.store(:local, "ceiling", "the roof is solid")
+  other.visit("/")
+  tab = open_link("/?drill=7")
+  if each(false, true) { tab.click("New game") }
+  other.click("Stand by the Solid Roof")
+  expect tab.count(css("dialog")) == 1 and tab.address() == "/?drill=7"
+  tab.click("Follow the link")
+  expect stored_save(tab) == Save(7) and tab.count(css("dialog")) == 0
+}
+
 // Each has something to lose: a gazette, some seasons, a Day, or only a telling that was finished.
 fn played_save() -> Save {
   var save = Save(1782)
@@ -185,15 +197,21 @@ test "a yes to a link doesn't discard what another tab has played since the ques
   newer = Save(1782, decisions: List.filled(3, :endorse(:worm)))
   tab.store(:local, "ceiling", json.encode(newer), is_heard: is_heard)
   if not is_heard { tab.click("Follow the link") }
-  expect tab.count(css("dialog")) == 0 and stored_save(tab) == newer
-  expect tab.texts(css(".season")) == ["Season 4 of 10"]
+  expect stored_save(tab) == newer and tab.texts(css(".season")) == ["Season 4 of 10"]
+
+  expect tab.count(css("dialog")) == 1 and tab.is_focused("Keep playing")
+  expect tab.address() == "/?drill=7"
+  tab.click("Follow the link")
+  expect stored_save(tab) == Save(7) and tab.count(css("dialog")) == 0
 }
 
-test "when two tabs ask about two links, the first yes settles it for every tab" {
+test "when two tabs ask about two links, a yes to one leaves the other waiting" {
   tab = open_game([:endorse(:worm)])
   (first, second) = (open_tab("/?drill=7"), open_tab("/?drill=8"))
   expect first.is_visible("Follow the link")
   second.click("Follow the link")
+  expect first.has_text(css("dialog"), "You are playing drill 8,")
+  first.click("Keep playing")
   for shown in [tab, first, second] {
     expect shown.count(css("dialog")) == 0 and drill_name(shown) == "Drill 8"
   }

@@ -14,12 +14,12 @@ live linked_seed = seed_named(@linked_value else "")
 pub live has_bad_link = @linked_value is not none and @linked_seed is none
 
 var first_save = Save(@linked_seed else new_seed())
-live slot = storage.slot("ceiling", @first_save, on.outside_change: follow_step())
+live slot = storage.slot("ceiling", @first_save, on.outside_change: follow_other_tab())
 
 // Whether to say that the page opened on a save that it couldn't read. A step in any tab ends that.
 pub var has_unread_notice = false
 
-// The linked drill, while following the link would lose what has been played here.
+// The linked drill, while its link waits for an answer.
 pub var offered_seed: u32? = none
 
 // The entry that's being looked back at, if any. It isn't saved.
@@ -54,7 +54,12 @@ fn open_link(seed: u32) {
     @slot.change(save => if save.is_unplayed() { save.start_over(seed) })
   }
 
-  if @seed == seed { forget_link() } else { @offered_seed = seed }
+  offer_link()
+}
+
+// Only a link that names no drill, or the one that's being played, goes without an answer.
+fn offer_link() {
+  if @linked_seed is some(seed) and seed != @seed { @offered_seed = seed } else { forget_link() }
 }
 
 pub fn accept_link() {
@@ -88,18 +93,31 @@ pub fn start_over() {
 }
 
 // A step is meant for the game on the screen. If the browser froze this tab while another played
-// on, the step is dropped, and the tab catches up.
+// on, the step is dropped, and the slot reports the other tab's instead.
 fn take_step(step: pure fn(edit Save)) {
   shown = copy @slot.value
-  @slot.change(save => if save == shown { step(edit save) })
-  follow_step()
+  is_taken = @slot.change(save => {
+    if save != shown { return false }
+    step(edit save)
+    true
+  })
+
+  if is_taken {
+    follow_step()
+    forget_link()
+  }
+
   show_bulletin()
+}
+
+fn follow_other_tab() {
+  follow_step()
+  offer_link()
 }
 
 // A step in any tab brings this one to the present.
 fn follow_step() {
   dismiss_notice()
-  forget_link()
   (@look, @picked) = (none, none)
 }
 

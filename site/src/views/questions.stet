@@ -29,9 +29,10 @@ pub fn play_again() {
   if state.save.is_on_only_day() { state.start_over() } else { ask_to_start_over() }
 }
 
-// A step in another tab ends the offer, and so withdraws the question.
+// After a step in another tab, the question is put afresh about the game as it then stands.
 task ask_to_follow_link {
   run while state.offered_seed is not none
+  restart on state.save
 
   seed = state.offered_seed else return
   is_sure = await dialog.confirm(
