@@ -1,6 +1,7 @@
 import test_tabs { css, open_blank_tab, wait }
 import ../helpers { open_game }
-import ../rules/fixtures { road_to, road_to_hello, road_to_one_short }
+import ../rules/fixtures { road_of, road_to, road_to_hello, road_to_one_short }
+import ../rules/game { Decision }
 
 with test_tabs
 
@@ -65,6 +66,27 @@ test "The Wrong Door says that nobody waited, if nobody did" {
   expect tab.count(css(".count-place li.for-docks")) == 0
   expect tab.texts(css(".story")) == [
     "The guest houses are aired and the cake is iced. The visitor comes through above the Docks, where nobody has thought to wait, and shines its lamp for a while on the back of a shed. The Academy concludes that there is somebody upstairs, and that they are very rude.",
+  ]
+}
+
+test "The Rear Guard faces the army toward the place that ten or more expect" {
+  worms = List.filled(9, Decision.endorse(:worm))
+  fevered_singer: List<Decision> = [
+    :endorse(:upstairs), :endorse(:upstairs), :endorse(:singer), :endorse(:singer),
+    :patch(:singer, :fever), :endorse(:singer), :endorse(:singer),
+  ]
+
+  (road, count, facing) = each(
+    (road_of(:worm), "the Farms 12", "toward the Farms"),
+    (road_of(:crack, worms[..8]), "the Farms 10", "toward the Farms"),
+    (road_of(:roof, worms), "the Farms 9", "in several directions"),
+    (road_of(:roof, fevered_singer), "Old Town 11", "toward Old Town"),
+  )
+  tab = open_game(road)
+  expect tab.texts(css(".bulletin h2")) == ["The Rear Guard"]
+  expect tab.texts(css(".count-place li"))[0] == count
+  expect tab.texts(css(".story")) == [
+    "The army waits, facing gallantly {facing}. The beast comes through above the Docks, looks at the backs of their heads, takes a little water and goes to sleep. A medal is struck for having frightened it.",
   ]
 }
 
