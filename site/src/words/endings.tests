@@ -14,7 +14,18 @@ fn number_told(story: Str, site: District) -> Int? {
   rest.words().list().filter_map(word => numbers.find(word)).first()
 }
 
-// Each game stands by one school, apart from a few whims. The Upstairs leads to "The Wrong Door".
+// The game stands by one school, apart from a few whims.
+fn day_after(seed: u32, favorite: School, whims: [Whim?]) -> Game {
+  var game = Game(Drill.from_seed(seed))
+  for whim in whims {
+    game.decide(decision_for(whim else :endorse(favorite), game))
+    game.go_on()
+  }
+
+  game
+}
+
+// The Upstairs leads to "The Wrong Door".
 test "a story's number for a place is the count's, and only The Wrong Door gives one" (
   seed: u32,
   school: School,
@@ -22,12 +33,7 @@ test "a story's number for a place is the count's, and only The Wrong Door gives
 ) {
   set_time_limit(120s)
   for favorite in [school, :upstairs] {
-    var game = Game(Drill.from_seed(seed))
-    for whim in whims {
-      game.decide(decision_for(whim else :endorse(favorite), game))
-      game.go_on()
-    }
-
+    game = day_after(seed, favorite, whims)
     site = game.drill.site
     counted = voices(game).count(voice => voice.place == site)
     story = epilogue_of(game).story
@@ -37,6 +43,27 @@ test "a story's number for a place is the count's, and only The Wrong Door gives
     } else {
       expect number_told(story, site) is none
     }
+  }
+}
+
+// The Worm leads to "The Rear Guard".
+test "a story names the drill's place, and any other only for an army that has agreed on it" (
+  seed: u32,
+  school: School,
+  whims: [Whim?; last_season],
+) {
+  set_time_limit(120s)
+  for favorite in [school, :worm] {
+    game = day_after(seed, favorite, whims)
+    (story, has_army) = (epilogue_of(game).story, outcome(game) == :rear_guard)
+    agreed = District.all.filter(place => voices(game).count(voice => voice.place == place) >= 10)
+    for place in District.all {
+      is_faced = has_army and agreed.has(place)
+      expect story.contains("toward {place.text}.") == is_faced
+      expect story.contains(place.text) == (is_faced or place == game.drill.site)
+    }
+
+    expect story.contains("several directions") == (has_army and agreed.is_empty())
   }
 }
 
