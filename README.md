@@ -90,8 +90,11 @@ Below, *starting again* means "New game", "Play again" or following a link to an
   place and the right signal are. The best one comes exactly when all three are right.
 - Proved: the number for a place is that of all the wards and scholars who expect it, whatever they
   expect to come. In "The Wrong Door", the right place has at most nine.
-- Only tested: the numbers in the count on the page, and that "The Wrong Door" gives the same one
-  for its place. The other stories say "everyone" or "the whole city" whatever the count.
+- Proved: the words for where the army of "The Rear Guard" faces name a place exactly when ten or more
+  expect it, and are otherwise "in several directions".
+- Only tested: the numbers in the count on the page, that "The Wrong Door" gives the same one for its
+  place, and that "The Rear Guard" has those words in its story. The other stories say "everyone" or
+  "the whole city" whatever the count.
 - Only tested: that the best ending can be won against each of the 5,184 drills, that every seed gives
   one of those, that all thirteen endings can be reached against one of them, and that the page tells
   them. The test's player knows the drill and can try again, so a win needn't be easy to find.

@@ -1,5 +1,6 @@
 // The story of each ending, as it was told below the ice and as it was logged above.
-import ../rules/ending { Ending, outcome, voices_for }
+import ../rules/ending { Consensus, Ending, outcome, voices, voices_for }
+import ../rules/forecast { District }
 import ../rules/game { Game }
 
 pub data Epilogue { story: Text, log: Text }
@@ -12,7 +13,20 @@ pub fn epilogue_of(game: Game) -> Epilogue {
     story = story.replace("WAITING", waiting_text(voices_for(game, site)))
   }
 
+  if ending == :rear_guard { story = story.replace("FACING", facing_text(game)) }
   Epilogue { story, log }
+}
+
+fn facing_text(game: Game) -> Text {
+  claim every place: District {
+    (result == "toward {place.text}") == (voices_for(game, place) >= 10)
+  }
+
+  claim (result == "in several directions")
+    == every place: District { voices_for(game, place) < 10 }
+
+  place = Consensus.of(voices(game)).place else return "in several directions"
+  "toward {place.text}"
 }
 
 const number_words: [Str; 9] = [
@@ -33,7 +47,7 @@ table wording(ending: Ending) -> (Str, Str) {
   :reception  => ("The ice opens above SITE, exactly where the chairs are. The visitor is welcomed in a speech of eleven hours, by means that it has no way to notice. It hangs there politely until its battery runs down, and is remembered as a wonderful listener.", "Many organisms, sitting in rows. No response to our signals. Possibly a kind of coral.")
   :wrong_door => ("The guest houses are aired and the cake is iced. The visitor comes through above SITE, where WAITING, and shines its lamp for a while on the back of a shed. The Academy concludes that there is somebody upstairs, and that they are very rude.", "Water, as hoped. One oddly rectangular rock. Something that looks like cake, far off.")
   :trophy     => ("The beast puts its nose through above SITE, and meets every harpoon in the city. It is over in a moment. It proves to be inedible, and now hangs in the Academy's dining hall. Nobody likes to mention that its tail is still being tugged.", "Signal lost four seconds after breakthrough. Last frame shows something pointed. Requesting a larger drill.")
-  :rear_guard => ("The army waits, facing gallantly in several directions. The beast comes through above SITE, looks at the backs of their heads, takes a little water and goes to sleep. A medal is struck for having frightened it.", "Life confirmed. It appears to be armed, and shy.")
+  :rear_guard => ("The army waits, facing gallantly FACING. The beast comes through above SITE, looks at the backs of their heads, takes a little water and goes to sleep. A medal is struck for having frightened it.", "Life confirmed. It appears to be armed, and shy.")
   :idol       => ("The choirs are in place above SITE when the god descends. It is smaller than was thought, and has a serial number, which becomes the first line of the creed. Within a week it has been so thickly gilded that it can no longer see.", "Life confirmed. Camera obscured by offerings. The ethics board would like a word.")
   :schism     => ("The temples are full, and the god turns up above SITE without a word to anyone. One half of the faithful say that it missed. The other half say that the temples did. They have not spoken since, except in pamphlets.", "Distant singing on the hydrophone. Then two lots of singing. Then breakages.")
   :near_miss  => ("Everyone has been moved out from under SITE, and watches from a safe distance as the end of the world arrives. It is one piece of ice, the size of a dinner plate. The Academy announces that its precautions have been a complete success.", "Broke through over a deserted town, ringed with warning signs. How did they know?")
