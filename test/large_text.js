@@ -57,21 +57,73 @@ function* bannerFaults() {
   }
 }
 
-function* paperFaults(paper) {
+function* paperFaults() {
   const [page] = all("html")
-  if (page.scrollWidth > page.clientWidth) yield `the page scrolls sideways at ${paper}`
+  if (page.scrollWidth > page.clientWidth) yield "the page scrolls sideways"
+  for (const part of all(".desk > [role=tablist], .papers, .papers *")) {
+    if (part.scrollWidth <= part.clientWidth) continue
+    if (/auto|scroll/.test(getComputedStyle(part).overflowX)) yield `.${part.classList[0]} scrolls sideways`
+  }
 }
+
+// A layout is tightest just past the width where it begins, so each of those is among the widths.
+function widthsToTry() {
+  const styles = all("style").map(style => style.textContent).join("")
+  const rem = parseFloat(getComputedStyle(document.documentElement).fontSize)
+  const limits = [...styles.matchAll(/@media[^{]*?([\d.]+)rem\)/g)].map(found => Math.floor(found[1] * rem))
+  const widths = [360, 390, 500, 768, 1024, 1280, ...limits.flatMap(limit => [limit, limit + 1])]
+  return [...new Set(widths)].filter(width => 360 <= width && width <= 1280).sort((a, b) => a - b)
+}
+
+const endorsing = (school, seasons) => Array(seasons).fill({ endorse: school })
+
+const everyFact = [
+  { endorse: "singer" }, { run: "bait" }, { run: "prayer" }, { run: "pulse" }, { endorse: "worm" },
+  { run: "gong" }, { endorse: "upstairs" }, { run: "survey" }, { run: "hail" }, { endorse: "upstairs" },
+]
+
+// Between them, these have the longest banner, drill number and ledger, and a list with pages.
+const scenes = [
+  {
+    name: "a finished telling",
+    save: { seed: 1782, decisions: endorsing("worm", 10) },
+    presses: ["Chronicle", "Look back: Season 10"],
+  },
+  {
+    name: "an unfinished one with every fact",
+    save: { seed: 1782, decisions: everyFact, is_reading: true },
+    presses: ["Chronicle", "Look back: Season 10"],
+  },
+  {
+    name: "the Day of telling 101",
+    save: { seed: 4294967295, decisions: endorsing("singer", 10), earlier: Array(100).fill(endorsing("roof", 10)) },
+    presses: ["Chronicle", "Look back: The Day"],
+  },
+  { name: "season 1", save: { seed: 1782 }, presses: [] },
+]
 
 async function survey() {
   while (!document.querySelector("#scene")) await nextFrame()
   document.querySelector("main").hidden = true
-  await open({ seed: 1782, decisions: Array(10).fill({ endorse: "worm" }) })
-  await press("Chronicle")
-  await press("Look back: Season 10")
-  const faults = [...bannerFaults()]
-  for (const paper of papers) {
-    await press(paper)
-    faults.push(...paperFaults(paper))
+
+  const faults = {}
+  function measure(place, faultsNow) {
+    for (const width of widthsToTry()) {
+      frame.style.width = `${width}px`
+      for (const fault of faultsNow()) (faults[`${fault}, in ${place}`] ??= []).push(width)
+    }
   }
-  return { fontSize: getComputedStyle(document.documentElement).fontSize, faults }
+
+  for (const { name, save, presses } of scenes) {
+    await open(save)
+    for (const label of presses) await press(label)
+    if (presses.length > 0) measure(name, bannerFaults)
+    for (const paper of papers) {
+      await press(paper)
+      measure(`${paper} of ${name}`, paperFaults)
+    }
+  }
+
+  const fontSize = getComputedStyle(document.documentElement).fontSize
+  return { fontSize, isTouch: matchMedia("(pointer: coarse)").matches, faults }
 }
