@@ -21,7 +21,7 @@ It's written in Stet, whose pages are experimental. It has only been tried in Ch
 
     stet run --watch     # serves it at http://127.0.0.1:8080, and needs Node 22.15 or later
     stet prove           # proves the claims
-    stet test --scripts  # runs the tests, some of them in Chromium, and four in Python
+    stet test --scripts  # runs the tests, some of them in Chromium, and five in Python
     stet release         # writes the site to site/dist
 
 ## The rules that it keeps
@@ -177,6 +177,11 @@ if its drill is now the one being played.
   The step that "Follow the link" takes is never taken without a yes.
 - Only tested: that the page asks about every played game, and never replaces one unasked. The waiting
   is tested against a plain model, with three tabs that take turns in a drawn order.
+
+**Large text fits.** At font sizes from 16 to 24 and widths from 360 to 1,280 pixels, the banner shows
+all its words and buttons, with none overlapping, and no paper scrolls sideways.
+- Only tested: four games at font sizes 16, 20 and 24, on both sides of each width where the layout
+  changes, in the one typeface that the testing machine gives the page.
 
 **Every existing save opens, and plays as before.**
 - Only tested: that one opens on the same game, even with decisions that today's rules refuse, and

@@ -43,7 +43,7 @@ button:not(.primary, .danger, .ghost, .plain, [role=tab], [role=alert] *, th *, 
 .kicker { color: var(--bad); font-size: .75rem; font-weight: 700; letter-spacing: .1em; text-transform: uppercase }
 .kicker + h2 { margin-bottom: .15rem; font-size: 1.65rem; line-height: 1.15 }
 
-.desk [role=tablist] { margin: 0 }
+.desk [role=tablist] { flex-wrap: wrap; margin: 0 }
 .desk [role=tabpanel] { margin: 0; padding: .2rem 0 0 }
 .desk [role=tabpanel] [role=tabpanel] { padding-top: .7rem }
 
@@ -57,7 +57,7 @@ button:not(.primary, .danger, .ghost, .plain, [role=tab], [role=alert] *, th *, 
 
 /* On a phone each row is a card, with no headers above it, so each line names its theory. */
 .register .judgment { display: flex; align-items: baseline; width: 100% }
-.register .theory { flex: 0 0 8rem; color: var(--school); line-height: 1.2 }
+.register .theory { flex: 0 0 min(8rem, 50%); color: var(--school); line-height: 1.2 }
 
 .school-roof { --school: #47627a }
 .school-crack { --school: #6c4ab0 }
@@ -84,7 +84,12 @@ button:not(.primary, .danger, .ghost, .plain, [role=tab], [role=alert] *, th *, 
 
 /* Six papers are too many for one row on a phone. */
 @media (max-width: 32rem) {
-  .desk > [role=tablist] { display: grid; grid-template-columns: repeat(3, 1fr); gap: 0 }
+  .desk > [role=tablist] { display: grid; grid-template-columns: repeat(auto-fit, minmax(max(8ch, 30%), 1fr)); gap: 0 }
+}
+
+/* With large text on a phone, the banner takes two rows. */
+@media (max-width: 22rem) {
+  html:has(#banner) { --banner-height: 5.25rem }
 }
 
 @media (max-width: 62rem) {

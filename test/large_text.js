@@ -35,24 +35,22 @@ function boxOfWords(element) {
 const isInside = (box, outer) =>
   outer.left <= box.left && box.right <= outer.right && outer.top <= box.top && box.bottom <= outer.bottom
 
-// A font's box is taller than its letters, so two lines of words may share a few pixels.
-function overlap(one, other, slack) {
+function overlap(one, other) {
   return Math.min(one.right, other.right) > Math.max(one.left, other.left)
-    && Math.min(one.bottom, other.bottom) > Math.max(one.top, other.top) + slack
+    && Math.min(one.bottom, other.bottom) > Math.max(one.top, other.top)
 }
 
 function* bannerFaults() {
   const banner = all("#banner")[0].getBoundingClientRect()
   const parts = [
-    ...all("#banner :is(small, b)").map(it => ({ name: labelOf(it), box: boxOfWords(it), isWords: true })),
+    ...all("#banner :is(small, b)").map(it => ({ name: labelOf(it), box: boxOfWords(it) })),
     ...all("#banner button").map(it => ({ name: labelOf(it), box: it.getBoundingClientRect() })),
   ]
   if (parts.length !== 5) throw new Error("The banner should have two lines and three buttons.")
   for (const [at, part] of parts.entries()) {
     if (!isInside(part.box, banner)) yield `"${part.name}" isn't inside the banner`
     for (const other of parts.slice(0, at)) {
-      const slack = part.isWords && other.isWords ? 2 : 0
-      if (overlap(part.box, other.box, slack)) yield `"${part.name}" covers "${other.name}"`
+      if (overlap(part.box, other.box)) yield `"${part.name}" covers "${other.name}"`
     }
   }
 }
@@ -62,7 +60,7 @@ function* paperFaults() {
   if (page.scrollWidth > page.clientWidth) yield "the page scrolls sideways"
   for (const part of all(".desk > [role=tablist], .papers, .papers *")) {
     if (part.scrollWidth <= part.clientWidth) continue
-    if (/auto|scroll/.test(getComputedStyle(part).overflowX)) yield `.${part.classList[0]} scrolls sideways`
+    if (/auto|scroll/.test(getComputedStyle(part).overflowX)) yield `${part.role ?? part.className} scrolls sideways`
   }
 }
 

@@ -2,7 +2,7 @@
 .log { margin: .7rem 0; padding: .55rem .8rem; border-radius: 4px; background: var(--deep); color: #9fe8c4; font-family: ui-monospace, Menlo, Consolas, monospace; font-size: .85rem }
 .log b { color: #fff }
 
-dl { display: grid; grid-template-columns: repeat(auto-fit, minmax(12rem, 1fr)); gap: .4rem 1rem; margin: 0 }
+dl { display: grid; grid-template-columns: repeat(auto-fit, minmax(min(12rem, 100%), 1fr)); gap: .4rem 1rem; margin: 0 }
 dl > div { display: block }
 dt { color: var(--faint-ink); font-size: .88rem; font-style: italic }
 dd { margin: 0; font-weight: 700 }

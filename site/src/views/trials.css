@@ -1,4 +1,4 @@
-.trials { display: grid; grid-template-columns: repeat(auto-fill, minmax(14.5rem, 1fr)); gap: .6rem }
+.trials { display: grid; grid-template-columns: repeat(auto-fill, minmax(min(14.5rem, 100%), 1fr)); gap: .6rem }
 .trial { display: flex; flex-direction: column; gap: .15rem; padding: .7rem .8rem; border: 1px solid var(--rule); border-radius: 4px; background: var(--plate); line-height: 1.25 }
 
 h3 { font-size: 1.05rem }
