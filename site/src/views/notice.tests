@@ -7,6 +7,7 @@ with test_tabs
 
 const notice = css(".unread")
 const bad_link = "That link doesn't name a drill."
+const new_drill = css(".new-drill p")
 const garbage = "the roof is solid"
 
 fn open_on(text: Str, width: Int = 1280, height: Int = 800) -> BrowserTab {
@@ -157,4 +158,29 @@ test "a bad link and an unreadable save each have their own notice" {
   tab.click(css(".bad-link button"))
   expect tab.is_visible(notice) and not tab.is_visible(bad_link)
   expect tab.stored(:local, "ceiling") == garbage
+}
+
+test "a tab says which drill another has started, until it's dismissed or any tab takes a step" {
+  first = open_link("/?drill=7")
+  second = open_link("/?drill=8")
+  for tab in [first, second] {
+    tab.click("Chronicle")
+    expect tab.count(css("dialog")) == 0 and tab.texts(css(".sharing h2")) == ["Drill 8"]
+  }
+
+  expect first.texts(new_drill) == ["Another tab has started drill 8."]
+  expect not second.is_visible(new_drill)
+
+  third = open_link("/?drill=9")
+  for tab in [first, second] {
+    expect tab.texts(new_drill) == ["Another tab has started drill 9."]
+  }
+
+  saved = first.stored(:local, "ceiling")
+  first.click("Dismiss")
+  expect not first.is_visible(new_drill) and second.is_visible(new_drill)
+  expect first.stored(:local, "ceiling") == saved
+
+  for press in [css(".cover.school-upstairs"), "Endorse the Upstairs"] { third.click(press) }
+  for tab in [first, second, third] { expect tab.count(css(".notices .alert")) == 0 }
 }
