@@ -8,13 +8,14 @@ import ./rules/save { Save }
 
 with test_tabs
 
-// In a tab that's asking about a link, `play` and `new_game` say yes, and `decline` says no.
+// In a tab that's asking about a link, `play` and `new_game` say yes, and `decline` says no. In any
+// other, `decline` dismisses the notice.
 type Move = open_7 | open_8 | play | new_game | decline
 
 const moves: List<Move> = [:open_7, :open_8, :play, :play, :play, :play, :new_game, :decline]
 
-// What a tab should have: the link that waits for its answer.
-data Model { link: u32? = none }
+// What a tab should have: the link that waits for its answer, and the drill that its notice names.
+data Model { link: u32? = none, notice: u32? = none }
 
 fn take_a_step(tab: BrowserTab) {
   onward = css(".bulletin .primary")
@@ -36,8 +37,13 @@ fn make(move: Move, tab: BrowserTab, model: Model) -> Model {
 
       expect stored_save(tab).seed == seed
     }
-    (:decline, link) => {
-      if link is not none { tab.click("Keep playing") }
+    (:decline, some(_)) => {
+      tab.click("Keep playing")
+      expect stored_save(tab) == save
+      return Model { notice: model.notice }
+    }
+    (:decline, none) => {
+      if model.notice is not none { tab.click("Dismiss") }
       expect stored_save(tab) == save
     }
     (_, some(seed)) => {
@@ -52,6 +58,13 @@ fn make(move: Move, tab: BrowserTab, model: Model) -> Model {
 }
 
 fn expect_as_modeled(tab: BrowserTab, model: Model, save: Save) {
+  expect tab.texts(css(".notices p"))
+    == if model.notice is some(drill) {
+      ["Another tab has started drill {drill}."]
+    } else {
+      List<Text>()
+    }
+
   seed = model.link else {
     expect tab.count(css("dialog")) == 0 and tab.address() == "/"
     return
@@ -70,7 +83,7 @@ fn expect_as_modeled(tab: BrowserTab, model: Model, save: Save) {
 }
 
 // Each run takes seconds in Chromium, so a few seeds draw the moves, and draw them evenly.
-test "whatever the tabs do, a link waits for its answer, and asks about the game as it stands" {
+test "whatever the tabs do, a link waits for its answer, and no drill changes without a word" {
   set_time_limit(240s)
   run = each(0..6)
   var dice = random.new(u64(run))
@@ -82,10 +95,15 @@ test "whatever the tabs do, a link waits for its answer, and asks about the game
   var models = [Model {}, Model { link: 7 }, Model {}]
   for _ in 0..20 {
     (mover, move) = (dice.below(tabs.size), moves[dice.below(moves.size)])
+    earlier = stored_save(first)
     models[mover] = make(move, tabs[mover], models[mover])
     save = stored_save(first)
     for at, tab in tabs {
       if models[at].link == save.seed { models[at].link = none }
+      if at != mover and save != earlier {
+        models[at].notice = if save.seed != earlier.seed { save.seed } else { none }
+      }
+
       expect_as_modeled(tab, models[at], save)
     }
   }
