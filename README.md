@@ -178,6 +178,11 @@ if its drill is now the one being played.
 - Only tested: that the page asks about every played game, and never replaces one unasked. The waiting
   is tested against a plain model, with three tabs that take turns in a drawn order.
 
+**A tab says when another has changed its drill,** by a link, "New game" or "Play again". Its notice
+names the drill, and goes when it's dismissed or at the next step in any tab. A later change replaces it,
+and the tab that made the change has none.
+- Only tested, against the same model of three tabs.
+
 **Large text fits.** At font sizes from 16 to 24 and widths from 360 to 1,280 pixels, the banner shows
 all its words and buttons, with none overlapping, and no paper scrolls sideways.
 - Only tested: four games at font sizes 16, 20 and 24, on both sides of each width where the layout
@@ -204,7 +209,8 @@ The brief and the tickets leave these open.
 - Drills may differ in difficulty, so long as each can be won. That's only shown for a player who
   knows the drill.
 - A theory can use each excuse once. A conflict that's open for good is a reason to abandon it.
-- A press in a tab that has missed another tab's play does nothing but bring it up to date.
+- A press in a tab that has missed another tab's play does nothing but bring it up to date. If the
+  drill has changed meanwhile, it says so then, even if steps have been taken since.
 - A save that can't be read gives a new game, and a notice that stays until it's dismissed or the
   player takes a step, in any tab. Nothing is written until that step, which moves the old text to
   `ceiling.unread`.
@@ -243,8 +249,8 @@ The brief and the tickets leave these open.
 | state.stet | The saved game, which is a seed and each telling's decisions, the entry that's being looked at, and the link that the page was opened by. |
 
 The page uses Stet's look, icons, tabs, dialogs, tooltips, data table and pagination. It leaves out toasts, since
-each season's report has to stay until it has been read. The notices of an unreadable save and
-a bad link aren't toasts either, since one that stays would lie over the dialogs that the player needs.
+each season's report has to stay until it has been read. The notices of an unreadable save, a
+bad link and another tab's drill aren't toasts either, since one that stays would lie over the dialogs that the player needs.
 "Link copied" is beside its button, where a later refusal has to replace it. The tables have
 no search or filter, which could hide a conflict. The tellings aren't a data table, since they're a
 choice of one, which radio buttons give with the arrow keys. The Chronicle's chart is drawn by hand

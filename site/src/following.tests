@@ -233,6 +233,7 @@ test "a link waits while the game is finished in another tab, and then counts th
     second.click("Follow the link")
     expect_opening(second, 1, "a hum", "1,900", 3)
     expect drill_name(second) == "Drill 7" and stored_save(second).endings == [:rear_guard]
+    expect first.is_visible("Another tab has started drill 7.")
   } else {
     second.click("Keep playing")
     expect stored_save(second) == finished

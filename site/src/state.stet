@@ -19,6 +19,12 @@ live slot = storage.slot("ceiling", @first_save, on.outside_change: follow_other
 // Whether to say that the page opened on a save that it couldn't read. A step in any tab ends that.
 pub var has_unread_notice = false
 
+// Whether to say that another tab has started the present drill. A step in any tab ends that too.
+pub var has_drill_notice = false
+
+// The drill as this tab last knew it, by which it tells that another has started a different one.
+var known_seed: u32? = none
+
 // The linked drill, while its link waits for an answer.
 pub var offered_seed: u32? = none
 
@@ -43,9 +49,12 @@ fn new_seed() -> u32 { u32.wrap(Random.below(1_000_000_000)) }
 // be a newer release's save, so it's left alone until the player makes a move.
 task open_save {
   @has_unread_notice = @slot.is_unreadable
-  if @slot.is_unreadable { return }
-  if @slot.found is none { @slot.set(@first_save) }
-  if @linked_seed is some(seed) { open_link(seed) }
+  if not @slot.is_unreadable {
+    if @slot.found is none { @slot.set(@first_save) }
+    if @linked_seed is some(seed) { open_link(seed) }
+  }
+
+  @known_seed = @seed
 }
 
 // A game of the linked drill goes on, and any other gives way unasked only if it's unplayed.
@@ -77,7 +86,9 @@ pub fn forget_link() {
   router.replace(web.with_query_param(address, link.parameter, none))
 }
 
-pub fn dismiss_notice() { @has_unread_notice = false }
+pub fn dismiss_unread_notice() { @has_unread_notice = false }
+
+pub fn dismiss_drill_notice() { @has_drill_notice = false }
 
 pub fn decide(decision: Decision) { take_step(save => save.decide(decision)) }
 
@@ -111,14 +122,18 @@ fn take_step(step: pure fn(edit Save)) {
 }
 
 fn follow_other_tab() {
+  // Clearing the storage changes the drill too, but no tab has started that one.
+  is_new_drill = @known_seed != @seed and @slot.found is not none
   follow_step()
+  @has_drill_notice = is_new_drill
   offer_link()
 }
 
 // A step in any tab brings this one to the present.
 fn follow_step() {
-  dismiss_notice()
+  (@has_unread_notice, @has_drill_notice) = (false, false)
   (@look, @picked) = (none, none)
+  @known_seed = @seed
 }
 
 pub fn choose(telling: Telling) {

@@ -1,4 +1,4 @@
-// Tells the player why the page didn't open on the game that they expected.
+// Tells the player why the page doesn't show the game that they expected.
 import ../state
 
 pub view Notices() {
@@ -7,7 +7,7 @@ pub view Notices() {
       <Notice
         kind="unread"
         text="Your saved game couldn't be read, so this is a new game. The old save has been kept."
-        on.dismiss={state.dismiss_notice()}
+        on.dismiss={state.dismiss_unread_notice()}
       />
     }
     if state.has_bad_link {
@@ -15,6 +15,13 @@ pub view Notices() {
         kind="bad-link"
         text="That link doesn't name a drill."
         on.dismiss={state.forget_link()}
+      />
+    }
+    if state.has_drill_notice {
+      <Notice
+        kind="new-drill"
+        text="Another tab has started drill {state.seed}."
+        on.dismiss={state.dismiss_drill_notice()}
       />
     }
   </div>

@@ -1,6 +1,6 @@
 import json
 import test_tabs { BrowserTab, css, open_blank_tab, open_tab, wait }
-import ../helpers { is_in_window, open_game, open_link, open_save }
+import ../helpers { is_in_window, open_game, open_link, open_save, stored_save }
 import ../rules/save { Save }
 
 with test_tabs
@@ -183,4 +183,38 @@ test "a tab says which drill another has started, until it's dismissed or any ta
 
   for press in [css(".cover.school-upstairs"), "Endorse the Upstairs"] { third.click(press) }
   for tab in [first, second, third] { expect tab.count(css(".notices .alert")) == 0 }
+}
+
+test "Play again and New game are told of in the other tab, and only a step there ends that" {
+  tab = open_game(List.filled(10, :endorse(:worm)))
+  other = open_link("/")
+  for press in each<List<Text>>(["Play again"], ["New game", "Start again"]) { other.click(press) }
+  expect not other.is_visible(new_drill)
+
+  other.reload()
+  for press in ["Chronicle", "Theories", "New game", "Keep playing"] { other.click(press) }
+  tab.hide()
+  tab.show()
+  expect tab.texts(new_drill) == ["Another tab has started drill {stored_save(tab).seed}."]
+  other.click("Stand by the Solid Roof")
+  expect not tab.is_visible(new_drill)
+}
+
+test "a frozen tab says that the drill has changed as it catches up, in sight on a phone" {
+  tab = open_game()
+  tab.resize(320, 640)
+  newer = Save(4_294_967_295, decisions: [:endorse(:roof)])
+  tab.store(:local, "ceiling", json.encode(newer), is_heard: false)
+  tab.click("Stand by the Solid Roof")
+  expect tab.texts(new_drill) == ["Another tab has started drill 4294967295."]
+  expect is_in_window(tab.bounding_box(css(".new-drill")), 320, 640)
+  expect not tab.overflows_horizontally(css("html")) and stored_save(tab) == newer
+  tab.click("Stand by the Solid Roof")
+  expect not tab.is_visible(new_drill)
+}
+
+test "clearing the storage isn't put down to another tab" {
+  tab = open_game([:endorse(:worm)])
+  tab.store(:local, "ceiling", none)
+  expect tab.texts(css(".season")) == ["Season 1 of 10"] and not tab.is_visible(new_drill)
 }
