@@ -218,10 +218,11 @@ The brief and the tickets leave these open.
   city stays at the top of the screen while the gazette is open.
 - A telling is unfinished until you go on to its Day, even with all ten seasons decided, and has no
   number until then. One that repeats a listed telling's ten decisions takes that one's number.
-- "Several tellings" means two or more that are listed as finished.
+- "Play again" asks first if two or more tellings are listed as finished. A question that would lose no
+  finished telling doesn't mention them.
 - While you look back, "New game" goes by the present, and a past Day has no "Play again".
 - Any step, in any tab, chooses the present telling again. Deciding again also opens the endorsed
-  theory. A step in another tab withdraws an open question about deciding again or starting again.
+  theory. A step in another tab withdraws the open question of "Decide again", "New game" or "Play again".
 - The tellings are listed ten to a page. Only the browser's storage limits their number, to about
   20,000. The unfinished one also says where it differs from telling 1, once it does.
 - The chart leaves out an answer that nobody ever gave, unless it's marked as the right one.
@@ -237,6 +238,15 @@ The brief and the tickets leave these open.
   until the first step, and the link stays in the address until then. If that step is another tab's,
   on another drill, the link asks.
 - A drill's number may have leading zeros. If an address has `drill` twice, the first counts.
+
+## Limits
+
+- When the browser's storage is full or blocked, a link isn't kept for a reload.
+- On a phone, a notice can hide the control that has the focus.
+- The list of tellings stays on the page that you turned to, even if the chosen telling is on another.
+- High contrast loses the chart's key and the count's bars.
+- The page uses the device's own typefaces. In one as wide as DejaVu Serif, the ledger and the scholars'
+  table scroll sideways in a window that's only just wide enough to have the picture beside them.
 
 ## The code
 

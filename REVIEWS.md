@@ -1,5 +1,8 @@
 # Reviews
 
+The owner has answered the ten questions below. Six of them showed five faults, which are fixed.
+README.md gives the other four as limits.
+
 ## 2027-01-09, at 8e60342
 
 **No bug found.** Everything was tried on the built page, in Chromium, with no screen reader.
