@@ -172,6 +172,9 @@ test "a game is drawn the same, whatever game the tab had before" {
   tab = open_game(earlier)
   wait(5s)
   come_back_to(tab, Save(7, decisions: decisions))
+
+  // The notice of the new drill takes some of the picture's height.
+  tab.click("Dismiss")
   wait(delay)
   expect cross_section(tab) == expected
 }
