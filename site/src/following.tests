@@ -259,6 +259,32 @@ test "a link that has asked waits even over an unplayed game, until its drill is
   expect drill_name(third) == "Drill 7"
 }
 
+test "a reload opens a waiting link anew, so a game that's unplayed by then gives way to it" {
+  first = open_save(save_of([road_of(:worm)]))
+  second = open_link("/?drill=7")
+  first.click("Play again")
+  expect second.is_visible("Follow the link")
+
+  second.reload()
+  expect second.count(css("dialog")) == 0 and second.address() == "/"
+  expect drill_name(second) == "Drill 7" and second.count(css(".notices .alert")) == 0
+  expect first.texts(css(".notices p")) == ["Another tab has started drill 7."]
+  expect stored_save(first).endings == [:rear_guard]
+}
+
+test "the browser's Back and Forward don't follow a link a second time" {
+  tab = open_game([:endorse(:worm)])
+  tab.visit("/?drill=7")
+  tab.click("Follow the link")
+  play(tab, ["Stand by the Solid Roof"])
+  saved = tab.stored(:local, "ceiling")
+  for is_back in [true, false] {
+    if is_back { tab.back() } else { tab.forward() }
+    expect tab.count(css("dialog")) == 0 and tab.stored(:local, "ceiling") == saved
+    expect tab.texts(css(".season")) == ["Season 2 of 10"] and drill_name(tab) == "Drill 7"
+  }
+}
+
 test "on a phone, the question about a link is answered by keyboard" {
   tab = open_game([:endorse(:worm)])
   tab.resize(320, 640)

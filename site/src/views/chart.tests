@@ -52,3 +52,15 @@ test "each answer is drawn at its count in each season, against a line at ten" {
   expect plotted(tab, :arrival, "nothing")[4] == 11 and plotted(tab, :place, "docks")[9] == 9
   expect tab.name_of(css(".plot-greeting svg")) == "By season. drums: 0, 0, 0, 0, 0, 0, 0, 0, 0, 0."
 }
+
+test "each plot's scale is marked at nobody, at enough to agree and at everyone" {
+  tab = open_game([:endorse(:worm)])
+  tab.click("Chronicle")
+  for question in ["arrival", "place", "greeting"] {
+    expect tab.texts(css(".plot-{question} text[text-anchor=end]")) == ["0", "10", "19"]
+    expect tab.texts(css(".plot-{question} .majority + text")) == ["10"]
+  }
+
+  expect tab.texts(css(".chart > p"))
+    == ["Voices, by season. The dashed line is the ten that it takes to agree."]
+}

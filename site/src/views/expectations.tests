@@ -1,6 +1,6 @@
 import test_tabs { css }
 import ../helpers { open_game }
-import ../rules/fixtures { played }
+import ../rules/fixtures { played, road_of }
 import ../rules/game { Decision }
 
 with test_tabs
@@ -29,4 +29,35 @@ test "a signal is counted only for those who have learned it" {
     game.city.wards.count(ward => ward.greeting == :drums) + game.academy.followers(:singer).size
   expect open_game(decisions).texts(css(".count-greeting li"))
     == ["drums {drummers}", "no idea {19 - drummers}"]
+}
+
+test "each bar has a pip for every voice, and ten voices are just enough to agree" {
+  tab = open_game(road_of(:crack, List.filled(8, Decision.endorse(:worm))))
+  expect tab.texts(css(".expectations h2 small"))
+    == ["12 wards and 7 scholars. It takes 10 to agree."]
+  for question in ["arrival", "place", "greeting"] {
+    expect tab.count(css(".count-{question} i")) == 19
+  }
+
+  for (pips, count) in [
+    (".count-arrival i.for-beast", 16),
+    (".count-arrival i.for-god", 3),
+    (".count-place i.for-farms", 10),
+    (".count-place i.for-town", 3),
+    (".count-place i:not([class])", 6),
+    (".count-greeting i:not([class])", 19),
+  ] {
+    expect (pips, tab.count(css(pips))) == (pips, count)
+  }
+
+  expect tab.texts(css(".agreed")) == ["a beast 16", "the Farms 10"]
+}
+
+test "each bar has a gap after its tenth pip, whether or not that one is filled" {
+  tab = open_game([:endorse(:worm)])
+  for question in ["arrival", "place", "greeting"] {
+    pips = tab.bounding_boxes(css(".count-{question} i"))
+    gaps = List.filled_by(18, at => (pips[at + 1].x - pips[at].x - pips[at].width).round())
+    expect gaps == List.filled(9, 2.0) + [9.0] + List.filled(8, 2.0)
+  }
 }

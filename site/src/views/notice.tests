@@ -200,6 +200,16 @@ test "Play again and New game are told of in the other tab, and only a step ther
   expect not tab.is_visible(new_drill)
 }
 
+test "a bad link's notice gives way to that of another tab's new drill" {
+  first = open_game([:endorse(:worm)])
+  second = open_link("/?drill=seven")
+  expect second.texts(css(".notices p")) == [bad_link]
+  for press in ["New game", "Start again"] { first.click(press) }
+  expect second.texts(css(".notices p"))
+    == ["Another tab has started drill {stored_save(first).seed}."]
+  expect second.address() == "/" and first.count(css(".notices .alert")) == 0
+}
+
 test "a frozen tab says that the drill has changed as it catches up, in sight on a phone" {
   tab = open_game()
   tab.resize(320, 640)

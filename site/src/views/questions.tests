@@ -64,3 +64,18 @@ test "New game counts each finished telling once, whether or not the present one
   tab.click(new_game)
   expect tab.has_text(css("dialog"), "a different drill{loss}. The endings")
 }
+
+test "Decide again says what an unfinished telling gives way to, and Escape keeps that telling" {
+  tab = open_on_the_day()
+  for press in ["Chronicle", "Decide again: Season 5"] { tab.click(press) }
+  saved = tab.stored(:local, "ceiling")
+  for press in ["Chronicle", "Decide again: Season 2"] { tab.click(press) }
+  expect tab.texts(css("dialog h2")) == ["Discard the unfinished telling?"]
+  expect tab.texts(css("dialog p")) == [
+    "A new telling will begin at season 2, in its place. Your finished tellings and the endings that you have found are kept.",
+  ]
+
+  tab.press("escape")
+  expect tab.count(css("dialog")) == 0 and tab.texts(css(".season")) == ["Season 5 of 10"]
+  expect tab.stored(:local, "ceiling") == saved
+}
