@@ -1,5 +1,6 @@
 import widgets/dialog
 import widgets/tooltips
+import ./looking
 import ./rules/save { Save }
 import ./state
 import ./views/banner { Banner }
@@ -23,7 +24,7 @@ view Page() {
   <main class="game light">
     <World key={state.seed}/>
     <div class="desk">
-      if state.look is some(look) { <Banner look={look}/> }
+      if looking.look is some(look) { <Banner look={look}/> }
       <Masthead/>
       <Bulletin/>
       <Papers key={state.seed}/>

@@ -1,7 +1,7 @@
 // Says that the page shows the past, and leads through it and back.
 import icons { Icon }
+import ../looking
 import ../rules/telling { Look }
-import ../state
 import ../words/entries { entry_title, telling_title }
 
 pub view Banner(look: Look) {
@@ -13,7 +13,9 @@ pub view Banner(look: Look) {
     </p>
     <Step look={look} steps={-1} label="Previous entry"><Icon name={icons.chevron_left}/></Step>
     <Step look={look} steps={1} label="Next entry"><Icon name={icons.chevron_right}/></Step>
-    <button class="primary small" on.click={state.back_to_present()}>"Back to the present"</button>
+    <button class="primary small" on.click={looking.back_to_present()}>
+      "Back to the present"
+    </button>
   </section>
 }
 
@@ -24,7 +26,7 @@ view Step(look: Look, steps: Int, label: Str, children: view()) {
     aria-label={label}
     data-tip={label}
     aria-disabled={not look.can_step(steps)}
-    on.click={state.step_look(steps)}
+    on.click={looking.step_look(steps)}
   >
     children()
   </button>

@@ -1,4 +1,5 @@
 // The record of a telling, with an entry for each decided season and for its Day.
+import ../looking
 import ../rules/ending { outcome }
 import ../rules/game { Game }
 import ../rules/telling { Telling }
@@ -12,7 +13,7 @@ import ./tellings { Tellings }
 live has_finished = state.save.finished_count() > 0
 
 pub view Chronicle() {
-  live telling = state.chosen
+  live telling = looking.chosen
   live entries = @telling.entries()
 
   <section id="chronicle" class="chronicle" aria-label="Tellings and their entries" tabindex="-1">
@@ -37,7 +38,7 @@ pub view Chronicle() {
 
 view Entry(telling: Telling, at: Int, entry: Game) {
   live title = entry_title(entry)
-  live is_shown = state.look is some(look) and look.telling == telling and look.at == at
+  live is_shown = looking.look is some(look) and look.telling == telling and look.at == at
 
   <li class="annal" aria-current={@is_shown}>
     <header>
@@ -45,7 +46,7 @@ view Entry(telling: Telling, at: Int, entry: Game) {
       <button
         class="small"
         aria-label="Look back: {@title}"
-        on.click={state.look_back(telling, at)}
+        on.click={looking.look_back(telling, at)}
       >
         "Look back"
       </button>

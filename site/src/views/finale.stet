@@ -1,4 +1,5 @@
 // The Day: what happened, why, and which endings are still to be found.
+import ../looking
 import ../rules/ending { Consensus, Ending, outcome, voices }
 import ../rules/findings { Question }
 import ../state
@@ -35,7 +36,7 @@ pub view Finale() {
       </ul>
     </div>
     <button on.click={open_chronicle()}>"Open the Chronicle"</button>
-    if state.look is none {
+    if looking.look is none {
       <button class="primary" on.click={questions.play_again()}>"Play again"</button>
     }
   </footer>

@@ -1,4 +1,5 @@
 // The newspaper that reports what came of a season's decision.
+import ../looking
 import ../rules/drill { last_season }
 import ../rules/game { Minutes }
 import ../rules/scholars { Pamphlet }
@@ -19,7 +20,7 @@ pub view Gazette(minutes: Minutes) {
       <h2>{@lead.headline}</h2>
       <p class="story">{@lead.story}</p>
     </div>
-    if state.look is none {
+    if looking.look is none {
       <button class="primary" on.click={state.go_on()}>
         if @game.season == last_season { "Wait for the Day" } else { "Next season" }
       </button>

@@ -1,27 +1,29 @@
 // Tells the player why the page doesn't show the game that they expected.
+import ../following
+import ../notices
 import ../state
 
 pub view Notices() {
   <div class="notices">
-    if state.has_unread_notice {
+    if notices.notice == :unread_save {
       <Notice
         kind="unread"
         text="Your saved game couldn't be read, so this is a new game. The old save has been kept."
-        on.dismiss={state.dismiss_unread_notice()}
+        on.dismiss={notices.dismiss()}
       />
     }
-    if state.has_bad_link {
+    if following.link is :bad {
       <Notice
         kind="bad-link"
         text="That link doesn't name a drill."
-        on.dismiss={state.forget_link()}
+        on.dismiss={following.dismiss_bad_link()}
       />
     }
-    if state.has_drill_notice {
+    if notices.notice == :new_drill {
       <Notice
         kind="new-drill"
         text="Another tab has started drill {state.seed}."
-        on.dismiss={state.dismiss_drill_notice()}
+        on.dismiss={notices.dismiss()}
       />
     }
   </div>

@@ -1,5 +1,6 @@
 // The papers on the player's desk, one at a time.
 import widgets/tabs
+import ../looking
 import ../rules/theory { School }
 import ../state
 import ./chronicle { Chronicle }
@@ -27,7 +28,7 @@ pub fn clear_desk() { (@open, @picked) = (:theories, none) }
 // Opens the Chronicle at the telling that the page shows.
 pub fn open_chronicle() {
   @open = :chronicle
-  state.choose(state.look?.telling else state.save.present())
+  looking.choose(looking.look?.telling else state.save.present())
   Window.focus("chronicle")
   Window.scroll_to("chronicle")
 }

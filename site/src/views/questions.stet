@@ -1,5 +1,6 @@
 // The steps that throw something away, and the questions that come before them.
 import widgets/dialog
+import ../following
 import ../rules/drill { Season }
 import ../rules/telling { Telling }
 import ../state
@@ -31,10 +32,10 @@ pub fn play_again() {
 
 // After a step in another tab, the question is put afresh about the game as it then stands.
 task ask_to_follow_link {
-  run while state.offered_seed is not none
+  run while following.link is :waiting(_)
   restart on state.save
 
-  seed = state.offered_seed else return
+  :waiting(seed) = following.link else return
   is_sure = await dialog.confirm(
     if state.present.stage is :over { "Leave this drill?" } else { "Abandon this game?" },
     detail: "You are playing drill {state.seed}, and the link is to another. You will begin again with drill {seed}{loss_text(state.save.finished_count())}. The endings that you have found are kept.",
@@ -43,7 +44,7 @@ task ask_to_follow_link {
     is_destructive: true,
   )
 
-  if is_sure { state.accept_link() } else { state.forget_link() }
+  if is_sure { state.accept_link() } else { following.decline() }
 }
 
 pub action ask_to_decide_again(telling: Telling, season: Season) {

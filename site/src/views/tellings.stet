@@ -1,6 +1,7 @@
 // The tellings of this drill, to choose from. Each is replayed to learn its ending, so they're
 // shown a page at a time.
 import extra/data_table/pagination { Pagination }
+import ../looking
 import ../rules/telling { Telling }
 import ../state
 import ../words/entries { ending_text, telling_title }
@@ -11,7 +12,7 @@ pub view Tellings() {
   var turned_to: Int? = none
   live tellings = state.save.tellings()
   live page_count = @tellings.size.ceil_div(page_size)
-  live chosen_page = 1 + (@tellings.find(state.chosen) else 0) / page_size
+  live chosen_page = 1 + (@tellings.find(looking.chosen) else 0) / page_size
   live page = min(@turned_to else @chosen_page, @page_count)
 
   <fieldset class="tellings">
@@ -35,8 +36,8 @@ view Choice(telling: Telling, first: Telling) {
     <input
       type="radio"
       name="telling"
-      checked={telling == state.chosen}
-      on.change={state.choose(telling)}
+      checked={telling == looking.chosen}
+      on.change={looking.choose(telling)}
     />
     <span>
       <b>{telling_title(telling)}</b>
