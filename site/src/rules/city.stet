@@ -54,18 +54,3 @@ pub fn City.prepare(edit self, forecast: Forecast, spared: [Ward] = []) -> Ward?
 
   none
 }
-
-// The answer that more than half of the voices give, if there is one. Those who have no opinion
-// count against every answer.
-pub fn majority<T: Equal + Copy + Owned>(voices: [T?]) -> T? {
-  claim if result is some(answer) { 2 * voices.count(voice => voice == answer) > voices.size }
-  claim if result is none {
-    every answer in voices {
-      answer is none or 2 * voices.count(voice => voice == answer) <= voices.size
-    }
-  }
-
-  try voices.first_where(
-    answer => answer is not none and 2 * voices.count(voice => voice == answer) > voices.size
-  )
-}

@@ -27,11 +27,3 @@ test "the builders keep their place when only spared wards are left" {
   expect city.prepare(war, spared: [5, 2]) is none
   expect city.prepare(Forecast {}) == 9
 }
-
-test "a majority is more than half of everyone" {
-  expect majority<Int>([1, 2, 1]) == 1
-  expect majority<Int>([1, 2, 1, 2]) is none
-  expect majority<Int>([1, none, none]) is none
-  expect majority<Int>([none, 2, 2]) == 2
-  expect majority<Int>([]) is none
-}

@@ -6,19 +6,6 @@ fn standing_by(school: School, opening: [Decision] = []) -> Ending {
   outcome(played(road_of(school, opening)))
 }
 
-test "twelve wards and seven scholars begin by expecting nothing" {
-  expect voices(played([])) == List.filled(19, Forecast {})
-}
-
-test "each part of a consensus needs its own majority" {
-  consensus = Consensus.of([
-    Forecast { arrival: :god, place: :town, greeting: :lamps },
-    Forecast { arrival: :beast, place: :town },
-    Forecast { arrival: :visitor, place: :docks },
-  ])
-  expect consensus == Consensus { arrival: none, place: :town, greeting: none }
-}
-
 test "standing by a theory brings its own ending, in the wrong place" {
   expect School.all.map(school => standing_by(school))
     == [:minutes, :lifeless, :rear_guard, :schism, :wrong_door]

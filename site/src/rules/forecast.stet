@@ -1,5 +1,5 @@
 // What somebody expects of the Day, when the noise reaches the underside of the Roof.
-import ./findings { Finding }
+import ./findings { Finding, Question }
 import ./theory { Theory }
 
 pub table Arrival | finding: Finding | text: Str {
@@ -34,6 +34,15 @@ pub fn Forecast.of(theory: Theory) -> Forecast {
     arrival: Arrival.all.first_where(arrival => theory.predicts(arrival.finding)) else :nothing,
     place: District.all.first_where(district => theory.predicts(district.finding)),
     greeting: Signal.all.first_where(signal => theory.predicts(signal.finding)),
+  }
+}
+
+pub fn Forecast.answer(self, question: Question) -> Finding? {
+  match question {
+    :arrival => @arrival.finding
+    :place => @place?.finding
+    :greeting => @greeting?.finding
+    else => none
   }
 }
 

@@ -1,10 +1,9 @@
 // The count of what everyone expects, which is what decides the ending.
-import ../rules/ending { voices }
+import ../rules/count { all_voices }
 import ../rules/findings { Question }
 import ../state
 import ../words/shares { day_questions, ranked, shares_of }
 
-live everyone = voices(state.game)
 live shares = shares_of(state.game)
 
 pub view Expectations() {
@@ -16,7 +15,7 @@ pub view Expectations() {
 
 view Count(question: Question) {
   live answers = ranked(@shares, question)
-  live undecided = @everyone.size - @answers.sum(share => share.count)
+  live undecided = all_voices - @answers.sum(share => share.count)
 
   <div class="count count-{question.name}">
     <h3>{question.text}</h3>
@@ -28,7 +27,7 @@ view Count(question: Question) {
     </div>
     <ul>
       for share in @answers {
-        <li class="for-{share.name}" class.agreed={2 * share.count > @everyone.size}>
+        <li class="for-{share.name}" class.agreed={share.is_agreed}>
           "{share.label} {share.count}"
         </li>
       }

@@ -1,6 +1,7 @@
 // The Day: what happened, why, and which endings are still to be found.
 import ../looking
-import ../rules/ending { Consensus, Ending, outcome, voices }
+import ../rules/count { Count }
+import ../rules/ending { Ending, outcome }
 import ../rules/findings { Question }
 import ../state
 import ../words/endings { epilogue_of }
@@ -11,7 +12,7 @@ pub view Finale() {
   live drill = state.game.drill
   live ending = outcome(state.game)
   live epilogue = epilogue_of(state.game)
-  live consensus = Consensus.of(voices(state.game))
+  live consensus = Count.of(state.game).consensus()
 
   <p class="kicker">"The probe comes through"</p>
   <h2>{@ending.title}</h2>

@@ -1,5 +1,6 @@
 // The story of each ending, as it was told below the ice and as it was logged above.
-import ../rules/ending { Consensus, Ending, outcome, voices, voices_for }
+import ../rules/count { Count, support }
+import ../rules/ending { Ending, outcome }
 import ../rules/forecast { District }
 import ../rules/game { Game }
 
@@ -10,7 +11,7 @@ pub fn epilogue_of(game: Game) -> Epilogue {
   (template, log) = wording(ending)
   var story = template.replace("SITE", site.text)
   if ending == :wrong_door {
-    story = story.replace("WAITING", waiting_text(voices_for(game, site)))
+    story = story.replace("WAITING", waiting_text(Count.of(game).voices_for(site.finding)))
   }
 
   if ending == :rear_guard { story = story.replace("FACING", facing_text(game)) }
@@ -19,13 +20,13 @@ pub fn epilogue_of(game: Game) -> Epilogue {
 
 fn facing_text(game: Game) -> Text {
   claim every place: District {
-    (result == "toward {place.text}") == (voices_for(game, place) >= 10)
+    (result == "toward {place.text}") == (support(game, place.finding) >= 10)
   }
 
   claim (result == "in several directions")
-    == every place: District { voices_for(game, place) < 10 }
+    == every place: District { support(game, place.finding) < 10 }
 
-  place = Consensus.of(voices(game)).place else return "in several directions"
+  place = Count.of(game).consensus().place else return "in several directions"
   "toward {place.text}"
 }
 

@@ -1,5 +1,4 @@
 import ../rules/drill { Drill, last_season }
-import ../rules/ending { voices }
 import ../rules/fixtures { Whim, decision_for }
 import ../rules/forecast { District }
 import ../rules/theory { School }
@@ -35,7 +34,7 @@ test "a story's number for a place is the count's, and only The Wrong Door gives
   for favorite in [school, :upstairs] {
     game = day_after(seed, favorite, whims)
     site = game.drill.site
-    counted = voices(game).count(voice => voice.place == site)
+    counted = Count.of(game).voices.count(voice => voice.place == site)
     story = epilogue_of(game).story
     if outcome(game) == :wrong_door {
       expect number_told(story, site) == counted
@@ -56,7 +55,8 @@ test "a story names the drill's place, and any other only for an army that has a
   for favorite in [school, :worm] {
     game = day_after(seed, favorite, whims)
     (story, has_army) = (epilogue_of(game).story, outcome(game) == :rear_guard)
-    agreed = District.all.filter(place => voices(game).count(voice => voice.place == place) >= 10)
+    agreed =
+      District.all.filter(place => Count.of(game).voices.count(voice => voice.place == place) >= 10)
     for place in District.all {
       is_faced = has_army and agreed.has(place)
       expect story.contains("toward {place.text}.") == is_faced

@@ -1,6 +1,6 @@
 import ../rules/academy { Patch }
+import ../rules/count { Count }
 import ../rules/drill { Drill, Season, last_season }
-import ../rules/ending { voices }
 import ../rules/fixtures { Whim, decision_for, played }
 import ../rules/forecast { Forecast }
 import ../rules/scholars { Doubt }
@@ -59,7 +59,7 @@ fn builders_line(game: Game) -> Text {
 fn opening(seed: u32, decision: Decision) -> (Text, List<Int>) {
   var game = Game(Drill.from_seed(seed))
   game.decide(decision)
-  count = Arrival.all.map(arrival => voices(game).count(voice => voice.arrival == arrival))
+  count = Arrival.all.map(arrival => Count.of(game).voices.count(voice => voice.arrival == arrival))
   (builders_line(game), count)
 }
 

@@ -1,38 +1,34 @@
-// How many voices give each answer about the Day, for the count and the Chronicle.
-import ../rules/ending { voices, voices_for }
+// How many voices give each answer about the Day, for the count, the Day and the Chronicle.
+import ../rules/count { Count, is_agreed, support }
 import ../rules/findings { Finding, Question }
 import ../rules/forecast { Arrival, District, Signal }
 import ../rules/game { Game }
 
 pub const day_questions = Question.all.filter(question => question.is_about_the_day())
 
-pub data Share { key name: Text, label: Text, finding: Finding, count: Int }
+pub data Share { key name: Text, label: Text, finding: Finding, count: Int, is_agreed: Bool }
 
 // Has every answer to all three questions, always in the same order.
 pub fn shares_of(game: Game) -> List<Share> {
-  everyone = voices(game)
-  arrivals = Arrival.all.map(arrival => Share {
-    name: arrival.name,
-    label: arrival.text,
-    finding: arrival.finding,
-    count: everyone.count(voice => voice.arrival == arrival),
-  })
+  claim every share in result {
+    share.count == support(game, share.finding)
+      and share.is_agreed == is_agreed(game, share.finding)
+  }
 
-  places = District.all.map(district => Share {
-    name: district.name,
-    label: district.text,
-    finding: district.finding,
-    count: voices_for(game, district),
-  })
+  count = Count.of(game)
+  Arrival.all.map(arrival => share_of(count, arrival.finding, arrival.name, arrival.text))
+    + District.all.map(place => share_of(count, place.finding, place.name, place.text))
+    + Signal.all.map(signal => share_of(count, signal.finding, signal.name, signal.name))
+}
 
-  greetings = Signal.all.map(signal => Share {
-    name: signal.name,
-    label: signal.name,
-    finding: signal.finding,
-    count: everyone.count(voice => voice.greeting == signal),
-  })
-
-  arrivals + places + greetings
+fn share_of(count: Count, finding: Finding, name: Str, label: Str) -> Share {
+  Share {
+    name,
+    label,
+    finding,
+    count: count.voices_for(finding),
+    is_agreed: count.agrees_on(finding),
+  }
 }
 
 // The answers that somebody gives to the question, with the commonest first.
