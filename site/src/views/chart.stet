@@ -1,11 +1,10 @@
 // The count in each season of a telling, as a line for each answer.
+import ../rules/count { all_voices, voices_to_agree }
 import ../rules/drill { Drill, last_season }
 import ../rules/findings { Question }
 import ../rules/game { Game }
+import ../words/names { number_word }
 import ../words/shares { Share, day_questions, shares_of }
-
-const voices_to_agree = 10
-const all_voices = 19
 
 // An answer, and its count in each season.
 data Series { key name: Text, label: Text, counts: List<Int>, is_right: Bool }
@@ -21,7 +20,9 @@ pub view Chart(evenings: List<Game>, truth: Drill?) {
     for question in day_questions {
       <Plot question={question} lines={series_of(@seasons, question, truth)}/>
     }
-    <p>"Voices, by season. The dashed line is the ten that it takes to agree."</p>
+    <p>
+      "Voices, by season. The dashed line is the {number_word(voices_to_agree)} that it takes to agree."
+    </p>
   </section>
 }
 

@@ -9,9 +9,9 @@ h3 { font-size: .88rem; font-weight: 400; font-style: italic; color: #a9c4d4 }
 .pips i { flex: 1; height: .7rem; border-radius: 2px; background: #1b3349 }
 .pips i[class] { background: var(--hue) }
 
-/* The gap comes after the tenth voice, which makes a majority. */
-.pips i:nth-child(10) { margin-inline-end: 7px; position: relative }
-.pips i:nth-child(10)::after { content: ""; position: absolute; inset: -3px -5px -3px auto; width: 1px; background: #fff }
+/* The gap comes after the voice that makes a majority. */
+.pips i[data-makes-majority=true] { margin-inline-end: 7px; position: relative }
+.pips i[data-makes-majority=true]::after { content: ""; position: absolute; inset: -3px -5px -3px auto; width: 1px; background: #fff }
 
 ul { grid-column: 1 / -1; display: flex; flex-wrap: wrap; justify-content: end; gap: 0 .8rem; margin: 0; padding: 0; list-style: none; font-size: .85rem; line-height: 1.2 }
 li { margin: 0; color: var(--hue) }

@@ -1,31 +1,24 @@
 // The Day: what happened, why, and which endings are still to be found.
 import ../looking
-import ../rules/count { Count }
 import ../rules/ending { Ending, outcome }
 import ../rules/findings { Question }
 import ../state
 import ../words/endings { epilogue_of }
+import ../words/shares { Share, agreed_share, day_questions, right_share, shares_of }
 import ./papers { open_chronicle }
 import ./questions
 
 pub view Finale() {
-  live drill = state.game.drill
   live ending = outcome(state.game)
   live epilogue = epilogue_of(state.game)
-  live consensus = Count.of(state.game).consensus()
+  live shares = shares_of(state.game)
 
   <p class="kicker">"The probe comes through"</p>
   <h2>{@ending.title}</h2>
   <p class="story">{@epilogue.story}</p>
   <p class="log"><b>"Mission log: "</b> {@epilogue.log}</p>
   <dl>
-    <Comparison question={:arrival} expected={@consensus.arrival?.text} truth="a visitor"/>
-    <Comparison question={:place} expected={@consensus.place?.text} truth={@drill.site.text}/>
-    <Comparison
-      question={:greeting}
-      expected={@consensus.greeting?.name}
-      truth={@drill.listens_for.name}
-    />
+    for question in day_questions { <Comparison question={question} shares={@shares}/> }
   </dl>
   <footer>
     <div>
@@ -43,15 +36,19 @@ pub view Finale() {
   </footer>
 }
 
-view Comparison(question: Question, expected: Str?, truth: Str) {
+view Comparison(question: Question, shares: List<Share>) {
+  live truth = right_share(shares, question, state.game.drill)
+
   <div>
     <dt>{question.text}</dt>
-    match expected {
-      some(answer) if answer == truth => <dd class="verdict-fits">"✓ Most expected {answer}."</dd>
-      some(answer) => <dd class="verdict-conflict">
-        "✗ Most expected {answer}, but it was {truth}."
+    match agreed_share(shares, question) {
+      some(answer) if answer.finding == @truth.finding => <dd class="verdict-fits">
+        "✓ Most expected {answer.label}."
       </dd>
-      none => <dd class="verdict-conflict">"✗ Nothing was agreed. It was {truth}."</dd>
+      some(answer) => <dd class="verdict-conflict">
+        "✗ Most expected {answer.label}, but it was {@truth.label}."
+      </dd>
+      none => <dd class="verdict-conflict">"✗ Nothing was agreed. It was {@truth.label}."</dd>
     }
   </div>
 }

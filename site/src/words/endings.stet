@@ -3,6 +3,7 @@ import ../rules/count { Count, support }
 import ../rules/ending { Ending, outcome }
 import ../rules/forecast { District }
 import ../rules/game { Game }
+import ./names { number_word }
 
 pub data Epilogue { story: Text, log: Text }
 
@@ -30,17 +31,13 @@ fn facing_text(game: Game) -> Text {
   "toward {place.text}"
 }
 
-const number_words: [Str; 9] = [
-  "one", "two", "three", "four", "five", "six", "seven", "eight", "nine",
-]
-
 fn waiting_text(voices: Int) -> Text {
   // Ten would have agreed on the place, and brought another ending.
   proved require 0 <= voices <= 9
 
   if voices == 0 { return "nobody has thought to wait" }
   verb = if voices == 1 { "has" } else { "have" }
-  "only {number_words[voices - 1]} {verb} thought to wait, which is too few to be noticed"
+  "only {number_word(voices)} {verb} thought to wait, which is too few to be noticed"
 }
 
 table wording(ending: Ending) -> (Str, Str) {

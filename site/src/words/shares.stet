@@ -1,5 +1,6 @@
 // How many voices give each answer about the Day, for the count, the Day and the Chronicle.
 import ../rules/count { Count, is_agreed, support }
+import ../rules/drill { Drill }
 import ../rules/findings { Finding, Question }
 import ../rules/forecast { Arrival, District, Signal }
 import ../rules/game { Game }
@@ -36,4 +37,13 @@ pub fn ranked(shares: [Share], question: Question) -> List<Share> {
   shares
     .filter(share => share.finding.question == question and share.count > 0)
     .sorted_by(share => -share.count)
+}
+
+pub fn agreed_share(shares: [Share], question: Question) -> Share? {
+  shares.first_where(share => share.finding.question == question and share.is_agreed)
+}
+
+pub fn right_share(shares: [Share], question: Question, drill: Drill) -> Share {
+  shares.first_where(share => share.finding == drill.answer(question))
+    else panic("every answer about the Day has a share")
 }
