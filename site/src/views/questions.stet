@@ -11,17 +11,21 @@ fn loss_text(finished: Int) -> Text {
   ", and lose {finished.with_noun("finished telling")} of this one"
 }
 
-pub action ask_to_start_over() {
-  skip if running
-
-  is_sure = await dialog.confirm(
+// Asks before another drill replaces this one. `plan` says which, and has no full stop.
+fn confirm_leaving(plan: Str, accept: Str) -> Bool {
+  await dialog.confirm(
     if state.present.stage is :over { "Leave this drill?" } else { "Abandon this game?" },
-    detail: "You will begin again with a different drill{loss_text(state.save.finished_count())}. The endings that you have found are kept.",
-    accept: "Start again",
+    detail: "{plan}{loss_text(state.save.finished_count())}. The endings that you have found are kept.",
+    accept: accept,
     decline: "Keep playing",
     is_destructive: true,
   )
+}
 
+pub action ask_to_start_over() {
+  skip if running
+
+  is_sure = await confirm_leaving("You will begin again with a different drill", "Start again")
   if is_sure { state.start_over() }
 }
 
@@ -36,12 +40,9 @@ task ask_to_follow_link {
   restart on state.save
 
   :waiting(seed) = following.link else return
-  is_sure = await dialog.confirm(
-    if state.present.stage is :over { "Leave this drill?" } else { "Abandon this game?" },
-    detail: "You are playing drill {state.seed}, and the link is to another. You will begin again with drill {seed}{loss_text(state.save.finished_count())}. The endings that you have found are kept.",
-    accept: "Follow the link",
-    decline: "Keep playing",
-    is_destructive: true,
+  is_sure = await confirm_leaving(
+    "You are playing drill {state.seed}, and the link is to another. You will begin again with drill {seed}",
+    "Follow the link",
   )
 
   if is_sure { state.accept_link() } else { following.decline() }
