@@ -4,20 +4,20 @@ import math { tau }
 import ../rules/ending { Ending }
 import ../rules/forecast { Forecast }
 import ../rules/game { Game }
+import ./layout { Layout }
 import ./paint { Pen, Point, at, cycle, disc, faded, fill, glow, line, ring, scatter, stroke }
-import ./stage { Stage }
 
 // How far below the Roof the probe comes to rest.
 pub const probe_drop = 74.0
 
 // Where a citizen goes on the Day, or none for one who sees no reason to go anywhere.
-pub fn station_of(stage: Stage, citizen: Int, forecast: Forecast, home: Point) -> Point? {
+pub fn station_of(layout: Layout, citizen: Int, forecast: Forecast, home: Point) -> Point? {
   if forecast.arrival == :collapse {
     return Point { x: home.x + 36.0 * scatter(citizen, 40) - 18.0, y: home.y - 22.0 }
   }
 
   if forecast.arrival == :nothing { return none }
-  spot = stage.roof_above(try forecast.place)
+  spot = layout.roof_above(try forecast.place)
   angle = 0.5 * tau * scatter(citizen, 41)
   distance = 44.0 + 46.0 * scatter(citizen, 42)
   Point {
@@ -29,7 +29,7 @@ pub fn station_of(stage: Stage, citizen: Int, forecast: Forecast, home: Point) -
 // `progress` runs from 0, as the ice breaks, to 1.
 pub fn draw_arrival(
   pen: Pen,
-  stage: Stage,
+  layout: Layout,
   probe: Point,
   game: Game,
   ending: Ending,
@@ -38,11 +38,11 @@ pub fn draw_arrival(
 ) {
   pen.save()
   pen.global_alpha = progress
-  if ending != :trophy { draw_searchlight(pen, stage, probe, time) }
-  draw_shards(pen, stage, probe.x, time)
+  if ending != :trophy { draw_searchlight(pen, layout, probe, time) }
+  draw_shards(pen, layout, probe.x, time)
   match ending {
     :hello => draw_conversation(pen, probe, time)
-    :trophy => draw_harpoon_lines(pen, stage, probe, game)
+    :trophy => draw_harpoon_lines(pen, layout, probe, game)
     :idol => glow(pen, probe.x, probe.y - 18.0, 90.0, "#f0c04c", 0.7)
     :fence => at(pen, probe.x, probe.y, () => draw_fence(pen))
     else => {}
@@ -51,8 +51,8 @@ pub fn draw_arrival(
   pen.restore()
 }
 
-fn draw_searchlight(pen: Pen, stage: Stage, probe: Point, time: F64) {
-  reach = stage.height - probe.y
+fn draw_searchlight(pen: Pen, layout: Layout, probe: Point, time: F64) {
+  reach = layout.height - probe.y
   at(pen, probe.x, probe.y, turn: 0.3 * (time * 0.5).sin(), () => {
     light = pen.create_linear_gradient(0, 0, 0, reach)
     light.add_color_stop(0, "#fffbe690")
@@ -62,11 +62,11 @@ fn draw_searchlight(pen: Pen, stage: Stage, probe: Point, time: F64) {
   })
 }
 
-fn draw_shards(pen: Pen, stage: Stage, x: F64, time: F64) {
+fn draw_shards(pen: Pen, layout: Layout, x: F64, time: F64) {
   for shard in 0..12 {
     age = cycle(time * 0.07 + scatter(shard, 43))
     drift = 150.0 * (scatter(shard, 44) - 0.5) * age
-    at(pen, x + drift, stage.roof + 130.0 * age, turn: time * 0.4 + F64(shard), () => {
+    at(pen, x + drift, layout.roof + 130.0 * age, turn: time * 0.4 + F64(shard), () => {
       fill(pen, "M-4-3l7-2 2 7-6 2z", faded("#d8f0fa", 1.0 - age))
     })
   }
@@ -86,10 +86,10 @@ fn draw_conversation(pen: Pen, probe: Point, time: F64) {
 }
 
 // Only the towers that were aimed at the right place get a shot.
-fn draw_harpoon_lines(pen: Pen, stage: Stage, probe: Point, game: Game) {
+fn draw_harpoon_lines(pen: Pen, layout: Layout, probe: Point, game: Game) {
   for ward, forecast in game.city.wards {
     if forecast.arrival != :beast or forecast.place != game.drill.site { continue }
-    plot = stage.plot_of(ward)
+    plot = layout.plot_of(ward)
     line(
       pen,
       Point { ..plot, y: plot.y - 34.0 },

@@ -2,21 +2,21 @@
 import browser
 import math { pi }
 import ../rules/forecast { District }
+import ./layout { Layout }
 import ./paint { Pen, Point, at, cycle, disc, faded, fill, glow, label, line, mix, scatter, stroke }
-import ./stage { Stage }
 
-pub fn draw_sky(pen: Pen, stage: Stage, site: District, time: F64) {
+pub fn draw_sky(pen: Pen, layout: Layout, site: District, time: F64) {
   pen.fill_style = "#05060f"
-  pen.fill_rect(0, 0, stage.width, stage.surface + 10.0)
+  pen.fill_rect(0, 0, layout.width, layout.surface + 10.0)
   for star in 0..70 {
     twinkle = 0.55 + 0.4 * (time * (0.6 + scatter(star, 3)) + F64(star)).sin()
-    (x, y) = (scatter(star, 1) * stage.width, scatter(star, 2) * stage.surface)
+    (x, y) = (scatter(star, 1) * layout.width, scatter(star, 2) * layout.surface)
     disc(pen, x, y, 0.5 + scatter(star, 4), faded("#ffffff", twinkle))
   }
 
   // The planet keeps out of the lander's way.
-  planet_x = stage.width * if site == :docks { 0.26 } else { 0.8 }
-  at(pen, planet_x, stage.surface + 6.0, () => draw_planet(pen), turn: -0.2)
+  planet_x = layout.width * if site == :docks { 0.26 } else { 0.8 }
+  at(pen, planet_x, layout.surface + 6.0, () => draw_planet(pen), turn: -0.2)
 }
 
 fn draw_planet(pen: Pen) {
@@ -31,42 +31,42 @@ fn draw_planet(pen: Pen) {
   glow(pen, -75.0, -10.0, 110.0, "#05060f", 0.8)
 }
 
-pub fn draw_sea(pen: Pen, stage: Stage, time: F64) {
-  water = pen.create_linear_gradient(0, stage.roof, 0, stage.height)
+pub fn draw_sea(pen: Pen, layout: Layout, time: F64) {
+  water = pen.create_linear_gradient(0, layout.roof, 0, layout.height)
   water.add_color_stop(0, "#0b3850")
   water.add_color_stop(0.45, "#071f36")
   water.add_color_stop(1, "#0d2238")
   pen.fill_style = water
-  pen.fill_rect(0, stage.roof - 20.0, stage.width, stage.height)
+  pen.fill_rect(0, layout.roof - 20.0, layout.width, layout.height)
   for mote in 0..50 {
-    x = scatter(mote, 5) * stage.width + 8.0 * (time * 0.4 + F64(mote)).sin()
-    y = mix(stage.roof, stage.height, cycle(scatter(mote, 6) + time * 0.008))
+    x = scatter(mote, 5) * layout.width + 8.0 * (time * 0.4 + F64(mote)).sin()
+    y = mix(layout.roof, layout.height, cycle(scatter(mote, 6) + time * 0.008))
     disc(pen, x, y, 0.6 + scatter(mote, 7), "#9fdcec40")
   }
 }
 
-pub fn draw_ice(pen: Pen, stage: Stage) {
-  ice = pen.create_linear_gradient(0, stage.surface, 0, stage.roof)
+pub fn draw_ice(pen: Pen, layout: Layout) {
+  ice = pen.create_linear_gradient(0, layout.surface, 0, layout.roof)
   ice.add_color_stop(0, "#eef6f8")
   ice.add_color_stop(0.25, "#b4d8e6")
   ice.add_color_stop(0.7, "#5d9fbf")
   ice.add_color_stop(1, "#2f7396")
   pen.fill_style = ice
-  pen.fill(Path2D(ice_outline(stage)))
+  pen.fill(Path2D(ice_outline(layout)))
   for layer in 1..7 {
-    y = mix(stage.surface, stage.roof, F64(layer) / 7.0)
+    y = mix(layout.surface, layout.roof, F64(layer) / 7.0)
     swell = 24.0 * (scatter(layer, 8) - 0.5)
     stroke(
       pen,
-      "M0 {y}q{stage.width / 4.0} {swell} {stage.width / 2.0} 0t{stage.width / 2.0} 0",
+      "M0 {y}q{layout.width / 4.0} {swell} {layout.width / 2.0} 0t{layout.width / 2.0} 0",
       "#ffffff30",
     )
   }
 
   for flaw in 0..16 {
     (x, y) = (
-      scatter(flaw, 9) * stage.width,
-      mix(stage.surface + 12.0, stage.roof - 60.0, scatter(flaw, 10)),
+      scatter(flaw, 9) * layout.width,
+      mix(layout.surface + 12.0, layout.roof - 60.0, scatter(flaw, 10)),
     )
     at(
       pen,
@@ -78,18 +78,18 @@ pub fn draw_ice(pen: Pen, stage: Stage) {
   }
 }
 
-fn ice_outline(stage: Stage) -> Text {
+fn ice_outline(layout: Layout) -> Text {
   points = 48
-  var outline = "M0 {stage.surface}"
+  var outline = "M0 {layout.surface}"
   for point in 0..=points {
     outline.add(
-      "L{stage.width * F64(point) / F64(points)} {stage.surface - 5.0 * scatter(point, 12)}"
+      "L{layout.width * F64(point) / F64(points)} {layout.surface - 5.0 * scatter(point, 12)}"
     )
   }
 
   for point in reverse 0..=points {
     icicle = if point % 2 == 1 { 3.0 + 20.0 * scatter(point, 13).pow(3.0) } else { -3.0 }
-    outline.add("L{stage.width * F64(point) / F64(points)} {stage.roof + icicle}")
+    outline.add("L{layout.width * F64(point) / F64(points)} {layout.roof + icicle}")
   }
 
   outline
@@ -108,9 +108,9 @@ pub fn draw_hum(pen: Pen, probe: Point, time: F64) {
 }
 
 // The probe's point is its tip.
-pub fn draw_drill(pen: Pen, stage: Stage, probe: Point, meters: Int) {
-  top = Point { x: probe.x, y: stage.surface - 2.0 }
-  line(pen, top, Point { ..probe, y: min(probe.y - 8.0, stage.roof) }, "#1c4a66", width: 9.0)
+pub fn draw_drill(pen: Pen, layout: Layout, probe: Point, meters: Int) {
+  top = Point { x: probe.x, y: layout.surface - 2.0 }
+  line(pen, top, Point { ..probe, y: min(probe.y - 8.0, layout.roof) }, "#1c4a66", width: 9.0)
   line(pen, top, probe, "#ffd9a0", width: 1.2)
   glow(pen, probe.x, probe.y, 46.0, "#ff9d42", 0.75)
   at(pen, probe.x, probe.y, () => {
@@ -120,13 +120,13 @@ pub fn draw_drill(pen: Pen, stage: Stage, probe: Point, meters: Int) {
   })
 
   at(pen, top.x, top.y, () => draw_lander(pen))
-  if probe.y < stage.roof { draw_depth(pen, stage, probe, meters) }
+  if probe.y < layout.roof { draw_depth(pen, layout, probe, meters) }
 }
 
 // The ice goes from white to dark blue, so the label has a plate of its own. Above the Docks,
 // there's only room for that on the left.
-fn draw_depth(pen: Pen, stage: Stage, probe: Point, meters: Int) {
-  side = if probe.x > stage.middle_of(:town) { -1.0 } else { 1.0 }
+fn draw_depth(pen: Pen, layout: Layout, probe: Point, meters: Int) {
+  side = if probe.x > layout.middle_of(:town) { -1.0 } else { 1.0 }
   at(pen, probe.x + 84.0 * side, probe.y - 12.0, () => {
     stroke(pen, "M-42 0h84", "#081626", width: 30.0)
     label(pen, "{meters.with_commas()} m", 0.0, 1.0, 21.0, "#ffffff")

@@ -5,9 +5,9 @@ import ../rules/ending { Ending }
 import ../rules/forecast { Forecast }
 import ../rules/game { Game }
 import ./arrival { draw_arrival, probe_drop, station_of }
+import ./layout { Layout }
 import ./moon
 import ./paint { Frame, Pen, Point, approach, at, begin_frame, mix, scatter }
-import ./stage { Stage }
 import ./town
 import ./wards { color_of, draw_ward }
 
@@ -42,37 +42,37 @@ pub fn Scene.follow(edit self, game: Game, ending: Ending?, seconds: F64) {
 }
 
 pub fn Scene.draw(self, pen: Pen, game: Game, time: F64) {
-  stage = Stage.of(begin_frame(pen, Frame { width: 600.0, height: 640.0 }))
+  layout = Layout.of(begin_frame(pen, Frame { width: 600.0, height: 640.0 }))
   site = game.drill.site
-  probe = Point { x: stage.middle_of(site), y: stage.level_of(@meters) + probe_drop * @emergence }
-  moon.draw_sky(pen, stage, site, time)
-  moon.draw_sea(pen, stage, time)
-  town.draw_seabed(pen, stage, time)
-  @draw_beams(pen, stage)
-  moon.draw_ice(pen, stage)
+  probe = Point { x: layout.middle_of(site), y: layout.level_of(@meters) + probe_drop * @emergence }
+  moon.draw_sky(pen, layout, site, time)
+  moon.draw_sea(pen, layout, time)
+  town.draw_seabed(pen, layout, time)
+  @draw_beams(pen, layout)
+  moon.draw_ice(pen, layout)
   if game.is_humming() { moon.draw_hum(pen, probe, time) }
   for row in 0..2 {
-    for ward in row..ward_count by 2 { @draw_building(pen, stage, ward, time) }
+    for ward in row..ward_count by 2 { @draw_building(pen, layout, ward, time) }
   }
 
-  @draw_citizens(pen, stage, time)
-  moon.draw_drill(pen, stage, probe, game.depth())
+  @draw_citizens(pen, layout, time)
+  moon.draw_drill(pen, layout, probe, game.depth())
   if @ending is some(ending) {
-    draw_arrival(pen, stage, probe, game, ending, @emergence, time)
+    draw_arrival(pen, layout, probe, game, ending, @emergence, time)
   }
 }
 
-fn Scene.draw_beams(self, pen: Pen, stage: Stage) {
+fn Scene.draw_beams(self, pen: Pen, layout: Layout) {
   for ward, building in @buildings {
     place = building.forecast.place else continue
     color = color_of(building.forecast.arrival)
-    town.draw_beam(pen, stage.plot_of(ward), stage.roof_above(place), color)
+    town.draw_beam(pen, layout.plot_of(ward), layout.roof_above(place), color)
   }
 }
 
-fn Scene.draw_building(self, pen: Pen, stage: Stage, ward: Ward, time: F64) {
-  (building, plot) = (@buildings[ward], stage.plot_of(ward))
-  watched = building.forecast.place.map(place => stage.roof_above(place))
+fn Scene.draw_building(self, pen: Pen, layout: Layout, ward: Ward, time: F64) {
+  (building, plot) = (@buildings[ward], layout.plot_of(ward))
+  watched = building.forecast.place.map(place => layout.roof_above(place))
     else Point { ..plot, y: 0.0 }
   aim = (watched.x - plot.x).atan2(plot.y - watched.y)
   at(pen, plot.x, plot.y, scale: building.growth, () => {
@@ -80,17 +80,17 @@ fn Scene.draw_building(self, pen: Pen, stage: Stage, ward: Ward, time: F64) {
   })
 }
 
-fn Scene.draw_citizens(self, pen: Pen, stage: Stage, time: F64) {
+fn Scene.draw_citizens(self, pen: Pen, layout: Layout, time: F64) {
   for citizen in 0..ward_count * citizens_a_ward {
     ward = citizen / citizens_a_ward
-    (home, forecast) = (stage.plot_of(ward), @buildings[ward].forecast)
+    (home, forecast) = (layout.plot_of(ward), @buildings[ward].forecast)
     own_time = time + 20.0 * scatter(citizen, 30)
     stroll = Point {
       x: home.x + 30.0 * (own_time * 0.25).sin(),
-      y: mix(stage.seabed - 30.0, stage.roof + 70.0, scatter(citizen, 31).pow(2.0)),
+      y: mix(layout.seabed - 30.0, layout.roof + 70.0, scatter(citizen, 31).pow(2.0)),
     }
 
-    station = station_of(stage, citizen, forecast, home) else stroll
+    station = station_of(layout, citizen, forecast, home) else stroll
     place = Point {
       x: mix(stroll.x, station.x, @emergence),
       y: mix(stroll.y, station.y, @emergence) + 6.0 * own_time.sin(),

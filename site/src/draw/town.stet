@@ -1,25 +1,25 @@
 // The seabed, its three districts, and the people who swim about above them.
 import browser
 import ../rules/forecast { District, Forecast }
-import ./stage { Stage }
+import ./layout { Layout }
 import ./paint { Pen, Point, at, disc, faded, fill, glow, label, line, scatter, stroke }
 import ./wards { color_of }
 
-pub fn draw_seabed(pen: Pen, stage: Stage, time: F64) {
-  at(pen, stage.middle_of(:farms), stage.seabed + 20.0, () => draw_kelp(pen, time))
-  at(pen, stage.middle_of(:town), stage.seabed + 10.0, () => draw_academy(pen))
-  at(pen, stage.middle_of(:docks), stage.seabed + 10.0, () => draw_moorings(pen, time))
-  draw_terrace(pen, stage, stage.seabed + 8.0, "#12304a")
-  draw_terrace(pen, stage, stage.seabed + 76.0, "#0c2238")
-  draw_terrace(pen, stage, stage.seabed + 122.0, "#081626")
+pub fn draw_seabed(pen: Pen, layout: Layout, time: F64) {
+  at(pen, layout.middle_of(:farms), layout.seabed + 20.0, () => draw_kelp(pen, time))
+  at(pen, layout.middle_of(:town), layout.seabed + 10.0, () => draw_academy(pen))
+  at(pen, layout.middle_of(:docks), layout.seabed + 10.0, () => draw_moorings(pen, time))
+  draw_terrace(pen, layout, layout.seabed + 8.0, "#12304a")
+  draw_terrace(pen, layout, layout.seabed + 76.0, "#0c2238")
+  draw_terrace(pen, layout, layout.seabed + 122.0, "#081626")
   for district in District.all {
-    label(pen, district.text, stage.middle_of(district), stage.height - 13.0, 17.0, "#a9c4d4")
+    label(pen, district.text, layout.middle_of(district), layout.height - 13.0, 17.0, "#a9c4d4")
   }
 }
 
-fn draw_terrace(pen: Pen, stage: Stage, top: F64, color: Str) {
-  third = stage.width / 3.0
-  fill(pen, "M0 {top}q{third / 2.0} -12 {third} 0t{third} 0t{third} 0V{stage.height}H0z", color)
+fn draw_terrace(pen: Pen, layout: Layout, top: F64, color: Str) {
+  third = layout.width / 3.0
+  fill(pen, "M0 {top}q{third / 2.0} -12 {third} 0t{third} 0t{third} 0V{layout.height}H0z", color)
 }
 
 fn draw_kelp(pen: Pen, time: F64) {

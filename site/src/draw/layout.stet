@@ -5,10 +5,10 @@ import ../rules/forecast { District }
 import ./paint { Frame, Point, mix }
 
 // The last three are the levels of the top of the ice, its underside and the bottom of the sea.
-pub data Stage { width: F64, height: F64, surface: F64, roof: F64, seabed: F64 }
+pub data Layout { width: F64, height: F64, surface: F64, roof: F64, seabed: F64 }
 
-pub fn Stage.of(frame: Frame) -> Stage {
-  Stage {
+pub fn Layout.of(frame: Frame) -> Layout {
+  Layout {
     width: frame.width,
     height: frame.height,
     surface: 0.14 * frame.height,
@@ -17,20 +17,20 @@ pub fn Stage.of(frame: Frame) -> Stage {
   }
 }
 
-pub fn Stage.middle_of(self, district: District) -> F64 {
+pub fn Layout.middle_of(self, district: District) -> F64 {
   @width * (F64(Int(district)) + 0.5) / 3.0
 }
 
-pub fn Stage.level_of(self, meters: F64) -> F64 { mix(@surface, @roof, meters / F64(ice_meters)) }
+pub fn Layout.level_of(self, meters: F64) -> F64 { mix(@surface, @roof, meters / F64(ice_meters)) }
 
 // Even wards are in the back row, and odd ones are in front.
-pub fn Stage.plot_of(self, ward: Ward) -> Point {
+pub fn Layout.plot_of(self, ward: Ward) -> Point {
   Point {
     x: @width * (F64(ward) + 1.0) / 13.1,
     y: @seabed + if ward % 2 == 0 { 34.0 } else { 112.0 },
   }
 }
 
-pub fn Stage.roof_above(self, district: District) -> Point {
+pub fn Layout.roof_above(self, district: District) -> Point {
   Point { x: @middle_of(district), y: @roof + 6.0 }
 }
