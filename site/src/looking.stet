@@ -24,10 +24,10 @@ pub fn look_back(telling: Telling, at: Int) {
   focus.show_bulletin()
 }
 
-pub fn step_look(steps: Int) {
+pub fn move_by(offset: Int) {
   claim never uses Storage
 
-  if edit @look is some(look) { look.step(steps) }
+  if edit @look is some(look) { look.move_by(offset) }
 }
 
 pub fn back_to_present() {

@@ -167,11 +167,11 @@ pub fn Look.game(self) -> Game {
   @entries[@at]
 }
 
-pub fn Look.can_step(self, steps: Int) -> Bool { 0 <= @at + steps < @entries.size }
+pub fn Look.can_move_by(self, offset: Int) -> Bool { 0 <= @at + offset < @entries.size }
 
-pub fn Look.step(edit self, steps: Int) {
+pub fn Look.move_by(edit self, offset: Int) {
   claim @telling == old @telling
-  claim @at == old @at + if 0 <= old @at + steps < @telling.entries().size { steps } else { 0 }
+  claim @at == old @at + if 0 <= old @at + offset < @telling.entries().size { offset } else { 0 }
 
-  if @can_step(steps) { @at += steps }
+  if @can_move_by(offset) { @at += offset }
 }

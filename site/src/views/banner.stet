@@ -11,22 +11,22 @@ pub view Banner(look: Look) {
       " "
       <b>"{telling_title(look.telling)}: {entry_title(look.game())}"</b>
     </p>
-    <Step look={look} steps={-1} label="Previous entry"><Icon name={icons.chevron_left}/></Step>
-    <Step look={look} steps={1} label="Next entry"><Icon name={icons.chevron_right}/></Step>
+    <Arrow look={look} offset={-1} label="Previous entry"><Icon name={icons.chevron_left}/></Arrow>
+    <Arrow look={look} offset={1} label="Next entry"><Icon name={icons.chevron_right}/></Arrow>
     <button class="primary small" on.click={looking.back_to_present()}>
       "Back to the present"
     </button>
   </section>
 }
 
-// It isn't `disabled` at the last step, which would take the focus away from it.
-view Step(look: Look, steps: Int, label: Str, children: view()) {
+// It isn't `disabled` at the first or last entry, which would take the focus away from it.
+view Arrow(look: Look, offset: Int, label: Str, children: view()) {
   <button
     class="icon small"
     aria-label={label}
     data-tip={label}
-    aria-disabled={not look.can_step(steps)}
-    on.click={looking.step_look(steps)}
+    aria-disabled={not look.can_move_by(offset)}
+    on.click={looking.move_by(offset)}
   >
     children()
   </button>

@@ -51,7 +51,7 @@ test "looking back shows that evening, allows no decision, and saves nothing" {
   expect not tab.is_visible(banner)
 }
 
-test "the keyboard steps through the entries, stops at each end, and comes back" {
+test "the keyboard moves through the entries, stops at each end, and comes back" {
   tab = open_season_7()
   tab.press_in("Look back: Season 2", "enter")
   expect tab.is_focused(banner)
