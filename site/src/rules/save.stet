@@ -228,32 +228,47 @@ pub fn Save.start_over(edit self, seed: u32) {
   self = Save { seed, endings: @endings, earlier: [] }
 }
 
-// Two saves are in step whatever endings and earlier tellings each of them has.
-spec fn are_in_step(mine: Save, yours: Save) -> Bool {
+// The rest of this file only states a proof. The page never makes a Step, and calls the four
+// methods itself.
+spec type Step = start_over(seed: u32) | decide(Decision) | go_on | decide_again(Telling, Season)
+
+spec fn after(save: Save, step: Step) -> Save {
+  var next = save
+  match step {
+    :start_over(seed) => next.start_over(seed)
+    :decide(decision) => next.decide(decision)
+    :go_on => next.go_on()
+    :decide_again(telling, season) => next.decide_again(telling, season)
+  }
+
+  next
+}
+
+// Two saves have one present whatever endings and earlier tellings each of them has.
+spec fn have_one_present(mine: Save, yours: Save) -> Bool {
   (mine.seed, mine.decisions, mine.is_reading) == (yours.seed, yours.decisions, yours.is_reading)
 }
 
-pub type Step = start_over(seed: u32) | decide(Decision) | go_on
-
-fn Save.after(take self, step: Step) -> Save {
-  match step {
-    :start_over(seed) => @start_over(seed)
-    :decide(decision) => @decide(decision)
-    :go_on => @go_on()
-  }
-
-  self
+// Deciding again goes by the earlier tellings too.
+spec fn have_one_history(mine: Save, yours: Save) -> Bool {
+  have_one_present(mine, yours) and mine.earlier == yours.earlier
 }
 
-// Players who start with one seed are in step while they play alike, and so have one game.
+// Players who start with one seed have one game for as long as they take the same steps.
 pub proof fn one_link_gives_one_game(mine: Save, yours: Save, step: Step) {
-  claim if step is :start_over(_) or are_in_step(mine, yours) {
-    if mine.after(step) returns my_next and yours.after(step) returns your_next {
-      are_in_step(my_next, your_next)
+  claim if step is :start_over(_) or have_one_history(mine, yours) {
+    if after(mine, step) returns my_next and after(yours, step) returns your_next {
+      have_one_history(my_next, your_next)
     }
   }
 
-  claim if are_in_step(mine, yours)
+  claim if step is not :decide_again(_, _) and have_one_present(mine, yours) {
+    if after(mine, step) returns my_next and after(yours, step) returns your_next {
+      have_one_present(my_next, your_next)
+    }
+  }
+
+  claim if have_one_present(mine, yours)
       and mine.game() returns my_game
       and yours.game() returns your_game {
     my_game == your_game
