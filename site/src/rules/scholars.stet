@@ -84,7 +84,9 @@ pub proof fn trouble_never_attracts(
   claim scholar.doubt(good, press).total() < scholar.doubt(bad, press).total()
 }
 
-// Scholars are bound by their own words, and by nobody else's.
+// Scholars are bound by their own words, and by nobody else's. This adds two things to
+// a_pamphlet_binds_its_author: that no scholar's words weigh nothing, and that it holds for any
+// standing, such as the one that a scholar weighs for a patch that hasn't been made yet.
 pub proof fn only_own_words_bind(scholar: Scholar, standing: Standing, press: [Pamphlet]) {
   require press.size > 0
 

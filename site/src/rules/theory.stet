@@ -101,6 +101,8 @@ pub fn Theory.verdict(self, fact: Finding) -> Verdict {
   if @clashes(fact).is_empty() { :fits } else { :excused }
 }
 
+// conflicts_are_for_good says that a fact stays marked as a game goes on. This adds that each idea
+// that it clashed with stays listed, and covers with_patch, by which a scholar tries out an excuse.
 pub proof fn no_patch_hides_a_conflict(theory: Theory, excuse: Excuse, fact: Finding) {
   claim every idea in theory.clashes(fact) { theory.with_patch(excuse).clashes(fact).has(idea) }
   claim if theory.verdict(fact) is :excused | :conflict {
