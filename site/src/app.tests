@@ -1,5 +1,5 @@
-import test_tabs { css, open_blank_tab, open_tab }
-import ./helpers { open_game, open_save, save_of }
+import test_tabs { css, open_tab }
+import ./helpers { open_game, open_on, open_save, save_of, unreadable_text }
 import ./rules/fixtures { road_to_hello, road_to_one_short }
 
 with test_tabs
@@ -48,9 +48,7 @@ test "starting again asks first, and clears the desk" {
 }
 
 test "a save that can't be read gives a new game" {
-  tab = open_blank_tab()
-  tab.store(:local, "ceiling", "the roof is solid")
-  tab.visit("/")
+  tab = open_on(unreadable_text)
   tab.click("Stand by the Solid Roof")
   expect tab.is_visible("Next season")
 }

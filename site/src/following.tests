@@ -1,7 +1,9 @@
 // What comes of opening a link to a drill.
-import json
-import test_tabs { BrowserTab, css, open_blank_tab, open_tab }
-import ./helpers { is_in_window, open_game, open_link, open_save, play, save_of, stored_save }
+import test_tabs { BrowserTab, css, open_tab }
+import ./helpers {
+  is_in_window, open_game, open_on, open_page, open_save, play, save_of, set_aside_text, store_save,
+  stored_save, stored_text, unreadable_text,
+}
 import ./rules/fixtures { road_of, road_to_hello, road_to_one_short }
 import ./rules/save { Save }
 
@@ -25,7 +27,7 @@ fn drill_name(tab: BrowserTab) -> Text {
 
 test "a link gives an ordinary game of its drill, which keeps its answers until the Day" {
   set_time_limit(120s)
-  tab = open_link("/?drill=1782")
+  tab = open_page("/?drill=1782")
   expect_opening(tab, 1, "a hum", "1,900", 3)
   play(tab, endorse_upstairs)
   play(tab, ["Attach an excuse", "The Neighbor has swallowed a flute."])
@@ -60,7 +62,7 @@ test "a link gives an ordinary game of its drill, which keeps its answers until 
 }
 
 test "other things in the address are ignored, and aren't passed on" {
-  tab = open_link("/?drill=7&from=mail")
+  tab = open_page("/?drill=7&from=mail")
   expect tab.address() == "/?from=mail"
   play(tab, endorse_upstairs)
   expect_opening(tab, 2, "it comes closer", "3,800", 6)
@@ -71,7 +73,7 @@ test "other things in the address are ignored, and aren't passed on" {
 }
 
 test "drill 0 is a drill" {
-  tab = open_link("/?drill=0")
+  tab = open_page("/?drill=0")
   expect drill_name(tab) == "Drill 0"
   play(tab, endorse_upstairs)
   play(tab, ["Stand by the Upstairs"])
@@ -81,7 +83,7 @@ test "drill 0 is a drill" {
 }
 
 test "so is drill 4294967295" {
-  tab = open_link("/?drill=4294967295")
+  tab = open_page("/?drill=4294967295")
   expect drill_name(tab) == "Drill 4294967295"
   play(tab, endorse_upstairs)
   expect tab.texts(css(".season")) == ["Season 2 of 10"]
@@ -97,30 +99,26 @@ test "a link is saved as it opens and leaves the address, whatever else is there
     ("/?drill=7&note=100%&odd=%FF|", "/?note=100%&odd=%FF|"),
     (`/?drill=7&odd=\`, "/"),
   )
-  tab = open_link(address)
+  tab = open_page(address)
   expect stored_save(tab) == Save(7) and tab.address() == rest
 }
 
 test "over a save that can't be read, a link writes nothing until the first step" {
-  tab = open_blank_tab()
-  tab.store(:local, "ceiling", "the roof is solid")
-  tab.visit("/?drill=7")
+  tab = open_on(unreadable_text, address: "/?drill=7")
   tab.click("Dismiss")
   tab.reload()
   expect drill_name(tab) == "Drill 7" and tab.is_visible(css(".unread"))
-  expect tab.stored(:local, "ceiling") == "the roof is solid"
+  expect stored_text(tab) == unreadable_text
 
   tab.click("Stand by the Solid Roof")
   expect stored_save(tab).seed == 7 and tab.address() == "/"
-  expect tab.stored(:local, "ceiling.unread") == "the roof is solid"
+  expect set_aside_text(tab) == unreadable_text
   expect tab.is_focused(css("#bulletin"))
 }
 
 test "over a save that can't be read, a link asks once another tab has begun a different drill" {
-  other = open_blank_tab()
-  other.store(:local, "ceiling", "the roof is solid")
-  other.visit("/")
-  tab = open_link("/?drill=7")
+  other = open_on(unreadable_text)
+  tab = open_page("/?drill=7")
   if each(false, true) { tab.click("New game") }
   other.click("Stand by the Solid Roof")
   expect tab.count(css("dialog")) == 1 and tab.address() == "/?drill=7"
@@ -195,7 +193,7 @@ test "a yes to a link doesn't discard what another tab has played since the ques
   tab.visit("/?drill=7")
   expect tab.texts(css("dialog h2")) == ["Abandon this game?"]
   newer = Save(1782, decisions: List.filled(3, :endorse(:worm)))
-  tab.store(:local, "ceiling", json.encode(newer), is_heard: is_heard)
+  store_save(tab, newer, is_heard: is_heard)
   if not is_heard { tab.click("Follow the link") }
   expect stored_save(tab) == newer and tab.texts(css(".season")) == ["Season 4 of 10"]
 
@@ -222,7 +220,7 @@ test "when two tabs ask about two links, a yes to one leaves the other waiting" 
 
 test "a link waits while the game is finished in another tab, and then counts that telling" {
   first = open_game(List.filled(9, :endorse(:worm)))
-  second = open_link("/?drill=7")
+  second = open_page("/?drill=7")
   expect second.texts(css("dialog h2")) == ["Abandon this game?"]
   play(first, ["Stand by the Worm"])
   expect second.texts(css("dialog h2")) == ["Leave this drill?"] and second.address() == "/?drill=7"
@@ -244,7 +242,7 @@ test "a link waits while the game is finished in another tab, and then counts th
 
 test "a link that has asked waits even over an unplayed game, until its drill is started" {
   first = open_save(save_of([road_of(:worm)]))
-  (second, third) = (open_link("/?drill=7"), open_link("/?drill=7"))
+  (second, third) = (open_page("/?drill=7"), open_page("/?drill=7"))
   first.click("Play again")
   dealt = stored_save(first).seed
   expect dealt != 1782 and dealt != 7 and drill_name(first) == "Drill {dealt}"
@@ -261,7 +259,7 @@ test "a link that has asked waits even over an unplayed game, until its drill is
 
 test "a reload opens a waiting link anew, so a game that's unplayed by then gives way to it" {
   first = open_save(save_of([road_of(:worm)]))
-  second = open_link("/?drill=7")
+  second = open_page("/?drill=7")
   first.click("Play again")
   expect second.is_visible("Follow the link")
 
@@ -277,10 +275,10 @@ test "the browser's Back and Forward don't follow a link a second time" {
   tab.visit("/?drill=7")
   tab.click("Follow the link")
   play(tab, ["Stand by the Solid Roof"])
-  saved = tab.stored(:local, "ceiling")
+  saved = stored_text(tab)
   for is_back in [true, false] {
     if is_back { tab.back() } else { tab.forward() }
-    expect tab.count(css("dialog")) == 0 and tab.stored(:local, "ceiling") == saved
+    expect tab.count(css("dialog")) == 0 and stored_text(tab) == saved
     expect tab.texts(css(".season")) == ["Season 2 of 10"] and drill_name(tab) == "Drill 7"
   }
 }
@@ -304,7 +302,7 @@ test "two players who follow one link and decide alike see the same, whatever th
   veteran = open_save(save_of([road_to_one_short, [:endorse(:worm)]]))
   veteran.visit("/?drill=3000000000")
   veteran.click("Follow the link")
-  newcomer = open_link("/?drill=3000000000", browser: "friend")
+  newcomer = open_page("/?drill=3000000000", browser: "friend")
   for _ in 1..=10 {
     for press in ["Stand by the Solid Roof", css(".bulletin .primary")] {
       expect veteran.screen() == newcomer.screen()

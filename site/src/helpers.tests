@@ -28,24 +28,50 @@ pub fn save_of(tellings: [List<Decision>]) -> Save {
   save
 }
 
-pub fn open_save(save: Save) -> BrowserTab {
+pub fn open_save(save: Save) -> BrowserTab { open_on(json.encode(save)) }
+
+// Opens the page with this text where its save is kept.
+pub fn open_on(text: Str, address: Str = "/", width: Int = 1280, height: Int = 800) -> BrowserTab {
   tab = open_blank_tab()
-  tab.store(:local, "ceiling", json.encode(save))
-  tab.set_frame_rate(2)
-  tab.visit("/")
+  tab.resize(width, height)
+  store_text(tab, text)
+  load_page(tab, address)
   tab
 }
 
-// Opens the page at this address, in a browser that has never opened it.
-pub fn open_link(address: Str, browser: Str = "tab") -> BrowserTab {
+// Opens another tab, on whatever its browser has stored. That's nothing, if it's the browser's
+// first.
+pub fn open_page(address: Str, browser: Str = "tab") -> BrowserTab {
   tab = open_blank_tab(browser: browser)
+  load_page(tab, address)
+  tab
+}
+
+// Every frame of the pictures has to be drawn, so a test is quicker with few of them.
+fn load_page(tab: BrowserTab, address: Str) {
   tab.set_frame_rate(2)
   tab.visit(address)
-  tab
 }
 
-pub fn stored_save(tab: BrowserTab) -> Save {
-  json.decode<Save>(tab.stored(:local, "ceiling") else "")
+// This isn't taken from the page, since players' saves would be lost if its key changed.
+pub const save_key = "ceiling"
+
+pub const unreadable_text = "the roof is solid"
+
+pub fn stored_text(tab: BrowserTab) -> Text? { tab.stored(:local, save_key) }
+
+pub fn stored_save(tab: BrowserTab) -> Save { json.decode<Save>(stored_text(tab) else "") }
+
+// What has been kept of a save that couldn't be read.
+pub fn set_aside_text(tab: BrowserTab) -> Text? { tab.stored(:local, "{save_key}.unread") }
+
+// These two write as another tab would. A tab that the browser has frozen doesn't hear of that.
+pub fn store_text(tab: BrowserTab, text: Str?, is_heard: Bool = true) {
+  tab.store(:local, save_key, text, is_heard: is_heard)
+}
+
+pub fn store_save(tab: BrowserTab, save: Save, is_heard: Bool = true) {
+  store_text(tab, json.encode(save), is_heard: is_heard)
 }
 
 // Makes a decision by these presses, and goes on.

@@ -1,14 +1,15 @@
 import json
-import test_tabs { css, open_blank_tab, open_tab }
-import ./helpers { open_game, plain_seed }
+import test_tabs { css, open_tab }
+import ./helpers {
+  open_game, open_on, open_page, plain_seed, store_save, stored_text, unreadable_text,
+}
 
 with test_tabs
 
 // A tab that the browser has frozen doesn't hear what another one saves.
 test "a frozen tab's Play again doesn't wipe out a game that another tab has begun" {
   tab = open_game(List.filled(10, :endorse(:worm)))
-  newer = json.encode(Save(7, decisions: List.filled(4, :endorse(:singer))))
-  tab.store(:local, "ceiling", newer, is_heard: false)
+  store_save(tab, Save(7, decisions: List.filled(4, :endorse(:singer))), is_heard: false)
   tab.click("Play again")
   expect tab.texts(css(".season")) == ["Season 5 of 10"]
 }
@@ -37,9 +38,9 @@ test "whatever is pressed in a tab that has fallen behind, it catches up and cha
   var newer =
     Save(if is_same_game { plain_seed } else { 7 }, decisions: List.filled(4, :endorse(:roof)))
   if is_reading { newer.decide(:endorse(:worm)) }
-  tab.store(:local, "ceiling", json.encode(newer), is_heard: false)
+  store_save(tab, newer, is_heard: false)
   tab.click(presses[presses.size - 1])
-  expect tab.stored(:local, "ceiling") == json.encode(newer)
+  expect stored_text(tab) == json.encode(newer)
   expect tab.texts(css(".season")) == ["Season 5 of 10"]
   expect tab.is_visible("Next season") == is_reading
 }
@@ -73,8 +74,7 @@ test "a reload before the first decision doesn't move the drill" {
 
 test "at every step from a first visit, the game on the screen is the one that's saved" {
   set_time_limit(120s)
-  tab = open_tab("/")
-  tab.set_frame_rate(2)
+  tab = open_page("/")
   rounds: List<List<Text>> = [
     [],
     ["Stand by the Solid Roof"],
@@ -85,7 +85,7 @@ test "at every step from a first visit, the game on the screen is the one that's
 
   for presses in rounds {
     for press in presses { tab.click(press) }
-    expect tab.stored(:local, "ceiling") is not none
+    expect stored_text(tab) is not none
     other = open_tab("/")
     expect other.screen() == tab.screen()
     other.close()
@@ -93,9 +93,7 @@ test "at every step from a first visit, the game on the screen is the one that's
 }
 
 test "just opening the page doesn't overwrite a save that it can't read" {
-  tab = open_blank_tab()
-  tab.store(:local, "ceiling", "the roof is solid")
-  tab.visit("/")
+  tab = open_on(unreadable_text)
   expect tab.is_enabled("Stand by the Solid Roof")
-  expect tab.stored(:local, "ceiling") == "the roof is solid"
+  expect stored_text(tab) == unreadable_text
 }

@@ -1,7 +1,7 @@
 // Several tabs of one browser take turns, and each is compared with a plain model after every move.
 import random
 import test_tabs { BrowserTab, css }
-import ./helpers { open_link, open_save, save_of, stored_save }
+import ./helpers { open_page, open_save, save_of, stored_save }
 import ./rules/fixtures { road_of }
 import ./rules/game { Decision }
 import ./rules/save { Save }
@@ -91,7 +91,7 @@ test "whatever the tabs do, a link waits for its answer, and no drill changes wi
   // The game is in its last season, so that a few steps finish it.
   nine_seasons = List.filled(9, Decision.endorse(:worm))
   first = open_save(save_of(List.filled(run % 2, road_of(:roof)) + [nine_seasons]))
-  tabs = [first, open_link("/?drill=7"), open_link("/")]
+  tabs = [first, open_page("/?drill=7"), open_page("/")]
   var models = [Model {}, Model { link: 7 }, Model {}]
   for _ in 0..20 {
     (mover, move) = (dice.below(tabs.size), moves[dice.below(moves.size)])

@@ -1,6 +1,8 @@
 import json
 import test_tabs { BrowserTab, css, open_tab, role }
-import ../helpers { choose_telling, is_in_window, open_game, plain_seed, save_of }
+import ../helpers {
+  choose_telling, is_in_window, open_game, plain_seed, save_of, store_save, store_text, stored_text,
+}
 import ../rules/fixtures { late_road_to_hello, road_to_one_short }
 import ../rules/save { Save }
 import ../rules/theory { School }
@@ -18,7 +20,7 @@ fn open_season_7() -> BrowserTab {
 
 test "looking back shows that evening, allows no decision, and saves nothing" {
   tab = open_season_7()
-  saved = tab.stored(:local, "ceiling")
+  saved = stored_text(tab)
   expect not tab.is_visible(banner)
   tab.click("Look back: Season 2")
   expect tab.texts(named) == ["Unfinished telling: Season 2"]
@@ -45,7 +47,7 @@ test "looking back shows that evening, allows no decision, and saves nothing" {
     }
   }
 
-  expect tab.stored(:local, "ceiling") == saved
+  expect stored_text(tab) == saved
   tab.reload()
   expect tab.texts(css(".masthead p")) == ["Season 7 of 10", "1 pearl"]
   expect not tab.is_visible(banner)
@@ -87,7 +89,7 @@ test "the open gazette's own entry has no Next season, until the present" {
 
 test "looking at a Day finds no ending" {
   tab = open_game(road_to_one_short)
-  saved = tab.stored(:local, "ceiling")
+  saved = stored_text(tab)
   tab.click("Chronicle")
   tab.click("Look back: Season 10")
   expect not tab.is_visible("Wait for the Day")
@@ -96,7 +98,7 @@ test "looking at a Day finds no ending" {
   expect tab.texts(css(".bulletin h2")) == ["The Wrong Door"]
   expect tab.is_visible("Endings found: 0 of 13") and not tab.is_visible("Play again")
   tab.click("Back to the present")
-  expect tab.stored(:local, "ceiling") == saved and tab.is_visible("Play again")
+  expect stored_text(tab) == saved and tab.is_visible("Play again")
 }
 
 test "a step in another tab returns to the present, and a look there doesn't" {
@@ -166,7 +168,7 @@ test "each entry of an earlier telling reads, on every paper, as it did when it 
   for decision in road_to_one_short {
     save.go_on()
     save.decide(decision)
-    tab.store(:local, "ceiling", json.encode(save))
+    store_save(tab, save)
     evenings.push(words_on(tab))
   }
 
@@ -174,7 +176,7 @@ test "each entry of an earlier telling reads, on every paper, as it did when it 
   evenings.push(words_on(tab))
 
   later = json.encode(save_of([road_to_one_short, late_road_to_hello]))
-  tab.store(:local, "ceiling", later)
+  store_text(tab, later)
   choose_telling(tab, 1)
   tab.click("Look back: The Day")
   for evening in reverse evenings {
@@ -182,5 +184,5 @@ test "each entry of an earlier telling reads, on every paper, as it did when it 
     if evening != evenings[0] { tab.click(role(:button, "Previous entry")) }
   }
 
-  expect tab.stored(:local, "ceiling") == later
+  expect stored_text(tab) == later
 }

@@ -1,5 +1,5 @@
-import test_tabs { css, open_blank_tab, wait }
-import ../helpers { open_game }
+import test_tabs { css, wait }
+import ../helpers { open_game, open_on, stored_text }
 import ../rules/fixtures { road_of, road_to, road_to_hello, road_to_one_short }
 import ../rules/game { Decision }
 
@@ -92,14 +92,11 @@ test "The Rear Guard faces the army toward the place that ten or more expect" {
 
 test "an old save reopens on the count and ending that it replays to, and finds no ending by that" {
   text = `{"seed":1782,"decisions":[{"endorse":"roof"},{"patch":["roof","wheels"]},{"endorse":"roof"},{"patch":["upstairs","kettle"]},{"run":"pulse"},{"run":"survey"},{"endorse":"upstairs"},{"patch":["upstairs","anchor"]},{"run":"gong"},{"patch":["worm","attics"]}],"is_reading":false,"endings":["rear_guard"]}`
-  tab = open_blank_tab()
-  tab.store(:local, "ceiling", text)
-  tab.visit("/")
+  tab = open_on(text)
   expect tab.texts(css(".bulletin h2")) == ["The Wrong Door"]
   expect tab.texts(css(".count-arrival li")).join(", ")
     == "a visitor 11, a god 4, nothing 2, a collapse 1, a beast 1"
   expect tab.texts(css(".count-place li")).join(", ")
     == "the Docks 9, Old Town 4, the Farms 1, no idea 5"
-  expect tab.texts(css(".endings .found")) == ["The Rear Guard"]
-    and tab.stored(:local, "ceiling") == text
+  expect tab.texts(css(".endings .found")) == ["The Rear Guard"] and stored_text(tab) == text
 }

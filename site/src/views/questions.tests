@@ -1,5 +1,5 @@
 import test_tabs { BrowserTab, css, role, wait }
-import ../helpers { open_save, plain_seed, save_of, stored_save }
+import ../helpers { open_save, plain_seed, save_of, stored_save, stored_text }
 import ../rules/fixtures { road_of }
 import ../rules/game { Decision }
 
@@ -20,12 +20,12 @@ fn expect_question(tab: BrowserTab) {
 
 test "New game asks before the only finished telling goes, even while looking back" {
   tab = open_on_the_day()
-  saved = tab.stored(:local, "ceiling")
+  saved = stored_text(tab)
   if each(false, true) { look_at_season_3(tab) }
   tab.click(new_game)
   expect_question(tab)
   tab.click("Keep playing")
-  expect tab.stored(:local, "ceiling") == saved
+  expect stored_text(tab) == saved
 
   tab.click(new_game)
   tab.click("Start again")
@@ -35,7 +35,7 @@ test "New game asks before the only finished telling goes, even while looking ba
 
 test "a second click where Back to the present was loses nothing" {
   tab = open_on_the_day()
-  saved = tab.stored(:local, "ceiling")
+  saved = stored_text(tab)
   look_at_season_3(tab)
   button = tab.bounding_box("Back to the present")
   tab.point_at("Back to the present", button.width - 10.0, button.height / 2.0)
@@ -45,7 +45,7 @@ test "a second click where Back to the present was loses nothing" {
     wait(600ms)
   }
 
-  expect tab.stored(:local, "ceiling") == saved
+  expect stored_text(tab) == saved
   expect_question(tab)
 }
 
@@ -68,7 +68,7 @@ test "New game counts each finished telling once, whether or not the present one
 test "Decide again says what an unfinished telling gives way to, and Escape keeps that telling" {
   tab = open_on_the_day()
   for press in ["Chronicle", "Decide again: Season 5"] { tab.click(press) }
-  saved = tab.stored(:local, "ceiling")
+  saved = stored_text(tab)
   for press in ["Chronicle", "Decide again: Season 2"] { tab.click(press) }
   expect tab.texts(css("dialog h2")) == ["Discard the unfinished telling?"]
   expect tab.texts(css("dialog p")) == [
@@ -77,5 +77,5 @@ test "Decide again says what an unfinished telling gives way to, and Escape keep
 
   tab.press("escape")
   expect tab.count(css("dialog")) == 0 and tab.texts(css(".season")) == ["Season 5 of 10"]
-  expect tab.stored(:local, "ceiling") == saved
+  expect stored_text(tab) == saved
 }

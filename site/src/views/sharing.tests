@@ -1,5 +1,5 @@
 import test_tabs { css }
-import ../helpers { open_game }
+import ../helpers { open_game, save_key, stored_text }
 import ../rules/fixtures { road_to_hello }
 
 with test_tabs
@@ -11,22 +11,22 @@ const drill_name = css(".sharing h2")
 
 test "the Chronicle names the drill and copies its link, which changes nothing" {
   tab = open_game()
-  saved = tab.stored(:local, "ceiling")
+  saved = stored_text(tab)
   tab.click("Chronicle")
   expect tab.texts(drill_name) == ["Drill 1782"] and not tab.is_visible("Link copied")
   tab.click("Copy a link")
   expect tab.copied() == plain_link and tab.is_visible("Link copied")
-  expect tab.stored(:local, "ceiling") == saved and tab.stored_keys(:local) == ["ceiling"]
+  expect stored_text(tab) == saved and tab.stored_keys(:local) == [save_key]
   expect tab.count(css(".sharing code")) == 0 and tab.address() == "/"
 }
 
 test "the link is the same while looking back, and in a later telling" {
   tab = open_game(road_to_hello)
-  saved = tab.stored(:local, "ceiling")
+  saved = stored_text(tab)
   tab.click("Chronicle")
   tab.click("Look back: Season 2")
   tab.click("Copy a link")
-  expect tab.copied() == plain_link and tab.stored(:local, "ceiling") == saved
+  expect tab.copied() == plain_link and stored_text(tab) == saved
   expect tab.texts(css("#banner b")) == ["Telling 1: Season 2"]
 
   tab.click("Decide again: Season 5")

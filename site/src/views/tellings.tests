@@ -1,9 +1,11 @@
 import json
 import test_tabs { BrowserTab, css, open_tab, role }
-import ../helpers { choose_telling, is_in_window, open_game, open_save, plain_seed, play, save_of }
+import ../helpers {
+  choose_telling, is_in_window, open_game, open_save, plain_seed, play, save_of, store_text,
+  stored_save, stored_text,
+}
 import ../rules/fixtures { late_road_to_hello, played, road_to_one_short, road_to_speech }
 import ../rules/game { Decision }
-import ../rules/save { Save }
 import ../rules/scholars { Scholar }
 import ../rules/theory { School }
 
@@ -110,11 +112,11 @@ test "an unfinished telling is discarded only after asking, and a repeated one i
   tab.click("Decide again: Season 1")
   tab.click(css(".cover.school-worm"))
   tab.click("Endorse the Worm")
-  saved = tab.stored(:local, "ceiling")
+  saved = stored_text(tab)
   choose_telling(tab, 2)
   tab.click("Decide again: Season 10")
   tab.click("Keep playing")
-  expect tab.texts(chosen) == ["Telling 2"] and tab.stored(:local, "ceiling") == saved
+  expect tab.texts(chosen) == ["Telling 2"] and stored_text(tab) == saved
   expect tab.texts(listed) == three_rows + ["Unfinished telling differs from season 1"]
   tab.click("Theories")
   expect tab.texts(endorsed) == ["The Worm"]
@@ -146,9 +148,9 @@ test "a yes doesn't discard what another tab has played since the question" {
   choose_telling(tab, 1)
   tab.click("Decide again: Season 7")
   newer = json.encode(save_of([road_to_one_short, List.filled(3, :endorse(:worm))]))
-  tab.store(:local, "ceiling", newer, is_heard: is_heard)
+  store_text(tab, newer, is_heard: is_heard)
   if not is_heard { tab.click("Discard it") }
-  expect tab.count(css("dialog")) == 0 and tab.stored(:local, "ceiling") == newer
+  expect tab.count(css("dialog")) == 0 and stored_text(tab) == newer
   expect tab.texts(css(".season")) == ["Season 4 of 10"]
 }
 
@@ -193,18 +195,18 @@ test "many tellings are listed a page at a time, from the page of the chosen one
 test "on the Day, starting again asks if several tellings would go, and keeps only the endings" {
   button = each("Play again", role(:button, "New game"))
   tab = open_save(save_of(three_roads))
-  saved = tab.stored(:local, "ceiling")
+  saved = stored_text(tab)
   tab.click(button)
   expect tab.has_text(css("dialog"), "and lose 3 finished tellings of this one.")
   tab.click("Keep playing")
-  expect tab.stored(:local, "ceiling") == saved
+  expect stored_text(tab) == saved
 
   tab.click(button)
   tab.click("Start again")
   tab.click("Chronicle")
   expect tab.texts(css(".season")) == ["Season 1 of 10"]
   expect tab.count(css(".annal")) == 0 and tab.texts(listed) == ["Unfinished telling"]
-  save = json.decode<Save>(tab.stored(:local, "ceiling") else "")
+  save = stored_save(tab)
   expect save.seed != plain_seed and save.endings == [:wrong_door, :reception, :hello]
 }
 

@@ -1,6 +1,5 @@
-import json
 import test_tabs { BoundingBox, BrowserTab, TestColor, css, wait }
-import ../helpers { choose_telling, is_in_window, open_game, open_save, save_of }
+import ../helpers { choose_telling, is_in_window, open_game, open_save, save_of, store_save }
 import ../rules/fixtures { road_to, road_to_every_fact, road_to_hello }
 import ../rules/game { Decision }
 import ../rules/save { Save }
@@ -128,7 +127,7 @@ test "the drill is drawn at each season's depth, above any district" {
 // Has another tab leave this game in the storage, while this one is hidden and draws no frames.
 fn come_back_to(tab: BrowserTab, save: Save) {
   tab.hide()
-  tab.store(:local, "ceiling", json.encode(save))
+  store_save(tab, save)
   tab.show()
 }
 
