@@ -6,6 +6,54 @@ import ./helpers {
 
 with test_tabs
 
+test "a first visit can be played at once, and a reload keeps the game and its drill" {
+  tab = open_tab("/")
+  drill = tab.name_of(css("#scene"))
+  tab.click("Stand by the Solid Roof")
+  tab.reload()
+  expect tab.is_visible("The Academy backs the Solid Roof") and tab.name_of(css("#scene")) == drill
+  tab.click("Next season")
+  tab.reload()
+  expect tab.texts(css(".season")) == ["Season 2 of 10"]
+}
+
+test "a reload before the first decision doesn't move the drill" {
+  tab = open_tab("/")
+  drill = tab.name_of(css("#scene"))
+  for _ in 0..4 {
+    tab.reload()
+    expect tab.name_of(css("#scene")) == drill
+  }
+}
+
+test "at every step from a first visit, the game on the screen is the one that's saved" {
+  set_time_limit(120s)
+  tab = open_page("/")
+  rounds: List<List<Text>> = [
+    [],
+    ["Stand by the Solid Roof"],
+    ["Next season"],
+    ["New game", "Start again"],
+    ["Tests", "Pay 3 pearls: Listen for a heartbeat", "Theories"],
+  ]
+
+  for presses in rounds {
+    for press in presses { tab.click(press) }
+    expect stored_text(tab) is not none
+    other = open_tab("/")
+    expect other.screen() == tab.screen()
+    other.close()
+  }
+}
+
+test "a double click makes one decision" {
+  tab = open_game()
+  tab.double_click("Stand by the Solid Roof")
+  tab.double_click("Next season")
+  expect tab.texts(css(".season")) == ["Season 2 of 10"]
+    and tab.is_visible("It only knows one note")
+}
+
 // A tab that the browser has frozen doesn't hear what another one saves.
 test "a frozen tab's Play again doesn't wipe out a game that another tab has begun" {
   tab = open_game(List.filled(10, :endorse(:worm)))
@@ -63,33 +111,10 @@ test "a game can be played on when the browser will save no more" {
   expect tab.texts(css(".season")) == ["Season 3 of 10"] and tab.is_visible("Next season")
 }
 
-test "a reload before the first decision doesn't move the drill" {
-  tab = open_tab("/")
-  drill = tab.name_of(css("#scene"))
-  for _ in 0..4 {
-    tab.reload()
-    expect tab.name_of(css("#scene")) == drill
-  }
-}
-
-test "at every step from a first visit, the game on the screen is the one that's saved" {
-  set_time_limit(120s)
-  tab = open_page("/")
-  rounds: List<List<Text>> = [
-    [],
-    ["Stand by the Solid Roof"],
-    ["Next season"],
-    ["New game", "Start again"],
-    ["Tests", "Pay 3 pearls: Listen for a heartbeat", "Theories"],
-  ]
-
-  for presses in rounds {
-    for press in presses { tab.click(press) }
-    expect stored_text(tab) is not none
-    other = open_tab("/")
-    expect other.screen() == tab.screen()
-    other.close()
-  }
+test "a save that can't be read gives a new game" {
+  tab = open_on(unreadable_text)
+  tab.click("Stand by the Solid Roof")
+  expect tab.is_visible("Next season")
 }
 
 test "just opening the page doesn't overwrite a save that it can't read" {

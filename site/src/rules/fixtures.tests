@@ -98,3 +98,5 @@ pub const late_road_to_hello: List<Decision> = road_to_one_short[..4] + [
   Decision.endorse(:upstairs), :run(:survey), :run(:hail), :patch(:upstairs, :anchor),
   :patch(:upstairs, :ear), :endorse(:upstairs),
 ]
+
+pub const three_roads = [road_to_one_short, road_to_speech, late_road_to_hello]

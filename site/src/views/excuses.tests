@@ -1,4 +1,4 @@
-import test_tabs { css }
+import test_tabs { css, open_tab }
 import ../helpers { open_game }
 import ../rules/fixtures { played, road_to_every_fact }
 
@@ -90,4 +90,15 @@ test "every theory's excuses are in order of the latest fact that each says it e
     expect latest == latest.sorted().reversed()
     tab.click("Cancel")
   }
+}
+
+test "if another tab decides while the excuses are open, the season still has one decision" {
+  first = open_game()
+  second = open_tab("/")
+  first.click("Attach an excuse")
+  second.click("Stand by the Solid Roof")
+  expect first.is_visible("The Academy backs the Solid Roof")
+  expect first.count(css("dialog")) == 0 and first.count(css(".statement.patch")) == 0
+  second.click("Next season")
+  expect first.count(css("dialog")) == 0
 }

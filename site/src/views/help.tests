@@ -3,6 +3,17 @@ import ../helpers { open_game }
 
 with test_tabs
 
+test "the rules open and close" {
+  tab = open_game()
+  tab.click("How to play")
+  expect tab.has_text(
+    css("dialog"),
+    "You get 1 pearl a season, and 2 more if your theory foresaw the news.",
+  )
+  tab.click("To the Academy")
+  expect tab.count(css("dialog")) == 0
+}
+
 test "on a phone, the rules open at their beginning" {
   tab = open_game()
   tab.resize(360, 640)

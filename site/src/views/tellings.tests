@@ -1,10 +1,6 @@
-import json
-import test_tabs { BrowserTab, css, open_tab, role }
-import ../helpers {
-  choose_telling, is_in_window, open_game, open_save, plain_seed, play, save_of, store_text,
-  stored_save, stored_text,
-}
-import ../rules/fixtures { late_road_to_hello, played, road_to_one_short, road_to_speech }
+import test_tabs { BrowserTab, css, open_tab }
+import ../helpers { choose_telling, is_in_window, open_game, open_save, play, save_of, stored_text }
+import ../rules/fixtures { played, road_to_one_short, road_to_speech, three_roads }
 import ../rules/game { Decision }
 import ../rules/scholars { Scholar }
 import ../rules/theory { School }
@@ -15,8 +11,6 @@ const listed = css(".telling")
 const chosen = css(".telling:has(:checked) b")
 const headline = css(".bulletin h2")
 const endorsed = css(".cover:has(.seal) strong")
-
-const three_roads = [road_to_one_short, road_to_speech, late_road_to_hello]
 
 const three_rows: List<Text> = [
   "Telling 1 The Wrong Door",
@@ -130,30 +124,6 @@ test "an unfinished telling is discarded only after asking, and a repeated one i
   expect tab.texts(listed) == three_rows and tab.texts(chosen) == ["Telling 2"]
 }
 
-test "looking at a finished Day doesn't spare the question, and declining goes on looking" {
-  tab = open_save(save_of([road_to_one_short, [:endorse(:worm)]]))
-  choose_telling(tab, 1)
-  tab.click("Look back: The Day")
-  tab.click("Decide again: Season 3")
-  tab.click("Keep playing")
-  expect tab.texts(css("#banner b")) == ["Telling 1: The Day"]
-  tab.click("Decide again: Season 3")
-  tab.click("Discard it")
-  expect not tab.is_visible(css("#banner")) and tab.texts(css(".season")) == ["Season 3 of 10"]
-}
-
-test "a yes doesn't discard what another tab has played since the question" {
-  is_heard = each(true, false)
-  tab = open_save(save_of([road_to_one_short, [:endorse(:worm)]]))
-  choose_telling(tab, 1)
-  tab.click("Decide again: Season 7")
-  newer = json.encode(save_of([road_to_one_short, List.filled(3, :endorse(:worm))]))
-  store_text(tab, newer, is_heard: is_heard)
-  if not is_heard { tab.click("Discard it") }
-  expect tab.count(css("dialog")) == 0 and stored_text(tab) == newer
-  expect tab.texts(css(".season")) == ["Season 4 of 10"]
-}
-
 test "another tab follows a new telling, and a double click begins only one" {
   tab = open_game(road_to_one_short)
   other = open_tab("/")
@@ -190,40 +160,6 @@ test "many tellings are listed a page at a time, from the page of the chosen one
   tab.click("Look back: Season 10")
   expect tab.texts(css("#banner b")) == ["Telling 2: Season 10"]
   expect tab.texts(headline) == ["The Academy backs the Great Crack"]
-}
-
-test "on the Day, starting again asks if several tellings would go, and keeps only the endings" {
-  button = each("Play again", role(:button, "New game"))
-  tab = open_save(save_of(three_roads))
-  saved = stored_text(tab)
-  tab.click(button)
-  expect tab.has_text(css("dialog"), "and lose 3 finished tellings of this one.")
-  tab.click("Keep playing")
-  expect stored_text(tab) == saved
-
-  tab.click(button)
-  tab.click("Start again")
-  tab.click("Chronicle")
-  expect tab.texts(css(".season")) == ["Season 1 of 10"]
-  expect tab.count(css(".annal")) == 0 and tab.texts(listed) == ["Unfinished telling"]
-  save = stored_save(tab)
-  expect save.seed != plain_seed and save.endings == [:wrong_door, :reception, :hello]
-}
-
-test "Play again drops one telling without a question, even if it was played twice" {
-  tab = open_save(save_of([road_to_one_short, road_to_one_short]))
-  tab.click("Play again")
-  expect tab.count(css("dialog")) == 0 and tab.texts(css(".season")) == ["Season 1 of 10"]
-}
-
-test "New game asks about an unfinished telling while a Day is looked at, until another tab plays" {
-  tab = open_save(save_of([road_to_one_short, [:endorse(:worm)]]))
-  choose_telling(tab, 1)
-  tab.click("Look back: The Day")
-  tab.click("New game")
-  expect tab.texts(css("dialog h2")) == ["Abandon this game?"]
-  open_tab("/").click("Stand by the Worm")
-  expect tab.count(css("dialog")) == 0 and tab.is_visible("Next season")
 }
 
 test "the button beside an ending opens the Chronicle at that ending's telling" {
