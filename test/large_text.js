@@ -1,29 +1,9 @@
-// Runs for large_text.py. It puts the page in a frame, since a window can't be as narrow as a phone.
+// Runs for large_text.py. It measures the game in a frame, which it sets to each width in turn.
 
-const frame = document.createElement("iframe")
 const papers = ["Theories", "Tests", "Ledger", "Scholars", "Pamphlets", "Chronicle"]
 
+let frame
 const all = selector => [...frame.contentDocument.querySelectorAll(selector)]
-const labelOf = element => element.ariaLabel ?? element.textContent.trim()
-const nextFrame = () => new Promise(requestAnimationFrame)
-
-async function open(save) {
-  localStorage.setItem("ceiling", JSON.stringify(save))
-  frame.style = "width: 360px; height: 640px; border: 0"
-  frame.src = "/index.html"
-  await new Promise(resolve => {
-    frame.onload = resolve
-    document.body.append(frame)
-  })
-  while (all("#scene").length === 0) await nextFrame()
-}
-
-async function press(label) {
-  const found = all("button").find(button => labelOf(button) === label)
-  if (!found) throw new Error(`No button says "${label}".`)
-  found.click()
-  await nextFrame()
-}
 
 // Words may spill out of their element's box, so they're measured themselves.
 function boxOfWords(element) {
@@ -101,9 +81,6 @@ const scenes = [
 ]
 
 async function survey() {
-  while (!document.querySelector("#scene")) await nextFrame()
-  document.querySelector("main").hidden = true
-
   const faults = {}
   function measure(place, faultsNow) {
     for (const width of widthsToTry()) {
@@ -113,13 +90,15 @@ async function survey() {
   }
 
   for (const { name, save, presses } of scenes) {
-    await open(save)
-    for (const label of presses) await press(label)
+    frame = await openInFrame(save, 360, 640)
+    const page = frame.contentDocument
+    for (const label of presses) await press(label, { page })
     if (presses.length > 0) measure(name, bannerFaults)
     for (const paper of papers) {
-      await press(paper)
+      await press(paper, { page })
       measure(`${paper} of ${name}`, paperFaults)
     }
+    frame.remove()
   }
 
   const fontSize = getComputedStyle(document.documentElement).fontSize

@@ -1,20 +1,8 @@
 // Runs in the page for legible_buttons.py, and gives the contrast of each button that it comes to.
 
 // These bring up the notices that a save can't be read, and that a save has failed.
-localStorage.setItem("ceiling", "the roof is solid")
+localStorage.setItem(saveKey, "the roof is solid")
 Storage.prototype.setItem = () => { throw new DOMException("Full", "QuotaExceededError") }
-
-const pause = () => new Promise(resolve => setTimeout(resolve, 100))
-const labelOf = button => button.ariaLabel ?? button.textContent.trim()
-
-async function find(label) {
-  for (let tries = 0; tries < 600; tries++) {
-    await pause()
-    const found = [...document.querySelectorAll("button:enabled")].find(it => labelOf(it) === label)
-    if (found) return found
-  }
-  throw new Error(`No button says "${label}".`)
-}
 
 function contrastOf(button) {
   for (const transition of button.getAnimations()) transition.finish()
@@ -36,7 +24,8 @@ const presses = [
 async function survey() {
   const buttons = {}
   for (const label of presses) {
-    const next = await find(label)
+    await pause()
+    const next = await findControl(label)
     for (const button of document.querySelectorAll("button:enabled")) {
       buttons[labelOf(button)] = Math.min(contrastOf(button), buttons[labelOf(button)] ?? Infinity)
     }

@@ -11,7 +11,7 @@ requestFrame(function tick() { clock += 250; requestFrame(tick) })
 window.requestAnimationFrame = callback => requestFrame(() => callback(clock))
 
 async function waitSeconds(seconds) {
-  for (const end = clock + 1000 * seconds; clock < end;) await new Promise(requestFrame)
+  for (const end = clock + 1000 * seconds; clock < end;) await nextFrame()
 }
 
 const isDepth = text => /^[\d,]+ m$/.test(text)
@@ -72,7 +72,7 @@ function inspect(pen, label, all) {
 async function openGame(seed, decisions) {
   const heard = new Promise(resolve => addEventListener("storage", resolve, { once: true }))
   const frame = document.body.appendChild(document.createElement("iframe"))
-  frame.contentWindow.localStorage.setItem("ceiling", JSON.stringify({ seed, decisions }))
+  storeSave({ seed, decisions }, frame.contentWindow.localStorage)
   await heard
   frame.remove()
 }
@@ -92,7 +92,7 @@ const excuses = (
 ).split(" ")
 
 async function survey() {
-  while (!document.querySelector("#scene")) await new Promise(requestFrame)
+  await untilDrawn()
 
   // These drills are above the Farms, Old Town and the Docks.
   for (const seed of [7, 2, 1782]) {

@@ -9,34 +9,28 @@ const tellingAt = index => Array.from(
 )
 
 const earlier = Array.from({ length: count - 1 }, (_, index) => tellingAt(index))
-localStorage.setItem("ceiling", JSON.stringify({ seed: 1782, decisions: tellingAt(count - 1), earlier }))
-
-const labelOf = button => button.ariaLabel ?? button.textContent.trim()
-const nextFrame = () => new Promise(requestAnimationFrame)
+storeSave({ seed: 1782, decisions: tellingAt(count - 1), earlier })
 
 async function survey() {
-  while (!document.querySelector("#scene")) await nextFrame()
+  await untilDrawn()
   const milliseconds = { opening: Math.round(performance.now()) }
 
-  async function press(label, selector = "button") {
+  async function timePress(label, where) {
     const start = performance.now()
-    const found = [...document.querySelectorAll(selector)].find(it => labelOf(it).startsWith(label))
-    if (!found) throw new Error(`Nothing says "${label}".`)
-    found.click()
-    await nextFrame()
+    await press(label, where)
     await nextFrame()
     milliseconds[label] = Math.round(performance.now() - start)
   }
 
-  await press("Open the Chronicle")
-  await press("Telling 19995", "label")
-  await press("Look back: Season 5")
-  await press("Next entry")
-  await press("Decide again: Season 10")
-  await press("The Worm", "[role=tab]")
-  await press("Endorse the Worm")
-  await press("Chronicle")
-  await press("Wait for the Day")
+  await timePress("Open the Chronicle")
+  await timePress("Telling 19995", { selector: ".telling b" })
+  await timePress("Look back: Season 5")
+  await timePress("Next entry")
+  await timePress("Decide again: Season 10")
+  await timePress("The Worm", { selector: ".cover strong" })
+  await timePress("Endorse the Worm")
+  await timePress("Chronicle")
+  await timePress("Wait for the Day")
   const rows = [...document.querySelectorAll(".telling b")].map(row => row.textContent)
-  return { milliseconds, rows, kept: JSON.parse(localStorage.getItem("ceiling")).earlier.length }
+  return { milliseconds, rows, kept: JSON.parse(storedText()).earlier.length }
 }

@@ -1,6 +1,7 @@
 """Serves the built site to Chromium with a probe added, for what a page test can't see.
 
-A probe is a script whose `survey()` runs in the page, and gives what it measures.
+A probe is a script whose `survey()` runs in the page, and gives what it measures. It can use
+the helpers in probing.js.
 """
 import functools
 import http.server
@@ -52,7 +53,7 @@ def survey(probe, *flags):
 
     handler = functools.partial(Site, directory=os.environ["SITE"])
     server = http.server.ThreadingHTTPServer(("127.0.0.1", 0), handler)
-    server.probe = (HERE / probe).read_text() + (HERE / "probing.js").read_text()
+    server.probe = (HERE / "probing.js").read_text() + (HERE / probe).read_text()
     server.reports = queue.Queue()
     threading.Thread(target=server.serve_forever, daemon=True).start()
 
