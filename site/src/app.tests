@@ -1,9 +1,20 @@
 // The page as a whole. Each part of it has its own tests, beside its code.
 import test_tabs { css }
-import ./helpers { open_game, open_save, save_of }
+import ./helpers { open_game, open_page, open_save, save_of }
 import ./rules/fixtures { road_to_hello, road_to_one_short }
 
 with test_tabs
+
+test "the README's example runs as shown" {
+  tab = open_page("/?drill=1782")
+  expect tab.texts(css(".bulletin h2")) == ["The Roof is humming"]
+  for press in [css(".cover strong", text: "The Worm"), "Endorse the Worm"] { tab.click(press) }
+  expect tab.texts(css(".bulletin h2")) == ["The Academy backs the Worm"]
+  expect tab.texts(css(".bulletin p")).last() == "Heeding the Worm, 2 wards build harpoon towers."
+  expect tab.texts(css(".count-arrival li"))[..2] == ["nothing 12", "a beast 3"]
+  tab.click("Next season")
+  expect tab.texts(css(".season")) == ["Season 2 of 10"]
+}
 
 test "every paper fits a phone" {
   tab = open_game(road_to_hello[..8].map(decision => decision))
