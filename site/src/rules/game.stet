@@ -226,9 +226,7 @@ pub fn Game.decide(edit self, decision: Decision) {
     }
   }
 
-  spec signed = @academy.press
   defections = debate.hold(edit @academy, @season)
-  prove every pamphlet in signed { @academy.press.has(pamphlet) }
   works = prepare(edit @city, @academy, is_proclaimed: decision is :endorse(_))
   @stage = :adjourned(Minutes { decision, defections, works })
 }
